@@ -1,0 +1,31 @@
+# Notes
+
+## Open questions about the spec
+
+1. **Does usage that a credit paid for count toward the commitment?** Here it does: the shortfall
+   is the commitment less the charges *before* credits. With charges of 80, a credit of 30 and a
+   commitment of 100, the customer pays 80 - 30 + 20 = 70. The spec names credits before the
+   commitment, so it could also mean that they pay 100. But then the credit would be used up and
+   save them nothing.
+2. **May a credit pay for the month in which it expires?** Here it may, for all of that month's
+   charges, even if it expires on the 1st. Tiers price a month as a whole, so a charge has no day.
+3. **Which product does a credit pay for first?** Here, the first in the plan. That can change
+   what's due. If the credit that expires soonest covers messages and seats, and a later one covers
+   only messages, then listing messages first can leave seats unpaid while the later credit is
+   kept. No credit is lost that way, but nothing searches for the lowest bill.
+4. **What is a block price?** Here it's a price for each started block of so many units, as in 5.00
+   for each 1,000 requests. Some billing systems use the word for a flat price for a range.
+5. **Do free units count toward reaching a tier?** Here they don't. They come off first, and the
+   tiers count from the first billable unit.
+
+## Rules that must always hold
+
+1. Every billable unit lands in exactly one tier.
+2. I'm billed only for what my meter counted in this month, less my free allowance.
+3. A credit pays only for the products it covers, and never for a month after it has expired.
+4. The eligible credit that expires soonest is spent first, and I'm never asked to pay for
+   something that a credit I still hold could have paid for.
+5. Opening credit always equals credit spent plus credit remaining.
+6. The invoice adds up to the cent. No charge is paid twice, and what's due is never negative.
+7. A shortfall brings my spending up to what I promised and no further, and never cancels what a
+   credit saved me.
