@@ -14,25 +14,49 @@ fn start_of(tiers: [Tier], index: Int) -> Int {
   if index == 0 { 0 } else { tiers[index - 1].up_to else 0 }
 }
 
+pub type BlockSize = Int where it >= 1
+pub data Block { size: BlockSize, price: Price }
+
 pub type Pricing =
   | graduated(Tiers)  // Each slice of the units has its own tier's price.
+  | volume(Tiers)     // Every unit has the price of the tier that the last one reaches.
+  | block(Block)      // Each block that's started is charged in full.
 
-// What one tier charges. The tier runs from unit number `above + 1` to `up_to`.
+// What one tier charges. The tier runs from unit number `above + 1` to `up_to`. A block price has
+// a single tier, whose `price` is for each of its `blocks` and not for each unit.
 pub data TierLine {
   above: Quantity,
   up_to: Quantity?,
   units: Quantity,
+  blocks: Blocks? = none,
   price: Price,
   amount: Money,
 }
 
+pub data Blocks { count: Quantity, size: BlockSize }
+
 // Returns a line for every tier, including those that no unit landed in.
 pub fn Pricing.price(self, billable: Quantity) -> List<TierLine> {
+  claim if succeeds { @is_priced_as(billable, result) }
+
   // No unit is lost, and none is billed twice.
   claim if succeeds { result.sum(line => line.units) == billable }
 
   match self {
     :graduated(tiers) => price_graduated(tiers, billable)
+    :volume(tiers) => price_by_volume(tiers, billable)
+    :block(block) => [price_in_blocks(block, billable)]
+  }
+}
+
+pub spec fn Pricing.is_priced_as(self, billable: Int, lines: [TierLine]) -> Bool {
+  match self {
+    :graduated(tiers) => shows_tiers(lines, tiers)
+      and every line in lines { line.has_slice(billable) }
+    :volume(tiers) => shows_tiers(lines, tiers) and every line in lines {
+      line.units == if line.spans(billable) { billable } else { 0 }
+    }
+    :block(block) => lines.size == 1 and lines[0].has_blocks(block, billable)
   }
 }
 
@@ -46,23 +70,38 @@ pub spec fn shows_tiers(lines: [TierLine], tiers: [Tier]) -> Bool {
   lines.size == tiers.size and every i, line in lines {
     (if i == 0 { line.above == 0 } else { tiers[i - 1].up_to == line.above })
       and line.up_to == tiers[i].up_to
+      and line.blocks is none
       and line.price == tiers[i].unit_price
       and is_cost(line.amount, line.units, line.price)
   }
 }
 
+// Whether the line holds the billable units whose numbers are in its range, and no others.
+pub spec fn TierLine.has_slice(self, billable: Int) -> Bool {
+  every unit: Int {
+    (@above < unit <= @above + @units) == (@spans(unit) and unit <= billable)
+  }
+}
+
+// Whether the line charges for the fewest blocks that hold all the billable units.
+pub spec fn TierLine.has_blocks(self, block: Block, billable: Int) -> Bool {
+  @above == 0
+    and @up_to is none
+    and @units == billable
+    and @price == block.price
+    and @blocks is some(blocks)
+    and blocks.size == block.size
+    and (blocks.count - 1) * block.size < billable <= blocks.count * block.size
+    and is_cost(@amount, blocks.count, block.price)
+}
+
 fn price_graduated(tiers: Tiers, billable: Quantity) -> List<TierLine> {
   claim if succeeds { shows_tiers(result, tiers) }
-  claim if succeeds { result.sum(line => line.units) == billable }
-
-  // A tier holds the billable units whose numbers are in its range, and no others.
   claim if succeeds {
-    every line in result {
-      every unit: Int {
-        (line.above < unit <= line.above + line.units) == (line.spans(unit) and unit <= billable)
-      }
-    }
+    every line in result { line.has_slice(billable) }
   }
+
+  claim if succeeds { result.sum(line => line.units) == billable }
 
   var lines = List<TierLine>()
   for index, tier in tiers {
@@ -70,10 +109,52 @@ fn price_graduated(tiers: Tiers, billable: Quantity) -> List<TierLine> {
       == if index < tiers.size { min(billable, start_of(tiers, index)) } else { billable }
 
     above = start_of(tiers, index)
-    units = max(min(billable, tier.up_to else billable) - above, 0)
-    price = tier.unit_price
-    lines.push(TierLine { above, up_to: tier.up_to, units, price, amount: cost(units, price) })
+    lines.push(tier.line(above, max(tier.last_unit(billable) - above, 0)))
   }
 
   lines
+}
+
+fn price_by_volume(tiers: Tiers, billable: Quantity) -> List<TierLine> {
+  claim if succeeds { shows_tiers(result, tiers) }
+  claim if succeeds {
+    every line in result {
+      line.units == if line.spans(billable) { billable } else { 0 }
+    }
+  }
+
+  claim if succeeds { result.sum(line => line.units) == billable }
+
+  var lines = List<TierLine>()
+  for index, tier in tiers {
+    invariant lines.sum(line => line.units)
+      == if index < tiers.size and billable > start_of(tiers, index) { 0 } else { billable }
+
+    above = start_of(tiers, index)
+    is_reached = above < billable and tier.last_unit(billable) == billable
+    lines.push(tier.line(above, if is_reached { billable } else { 0 }))
+  }
+
+  lines
+}
+
+fn price_in_blocks(block: Block, billable: Quantity) -> TierLine {
+  count = billable.ceil_div(block.size)
+  TierLine {
+    above: 0,
+    up_to: none,
+    units: billable,
+    blocks: Blocks { count, size: block.size },
+    price: block.price,
+    amount: cost(count, block.price),
+  }
+}
+
+// The number of the last billable unit that isn't past this tier.
+fn Tier.last_unit(self, billable: Quantity) -> Quantity {
+  if @up_to is some(end) { min(end, billable) } else { billable }
+}
+
+fn Tier.line(self, above: Quantity, units: Quantity) -> TierLine {
+  TierLine { above, up_to: @up_to, units, price: @unit_price, amount: cost(units, @unit_price) }
 }
