@@ -1,0 +1,15 @@
+// What a customer has signed up for.
+import ./amounts { Money, Quantity }
+import ./meters { Meter, Name }
+import ./pricing { Pricing }
+
+// The free units come off first, and the tiers count from the first unit after them.
+pub data Product { name: Name, meter: Meter, free_units: Quantity = 0, pricing: Pricing }
+
+pub type Products = List<Product>
+  where every i in 0..it.size {
+    every j in 0..i { it[i].name != it[j].name }
+  }, "must all have different names"
+
+// The commitment is the least that the customer has promised to spend in a month.
+pub data Plan { products: Products, commitment: Money = 0 }
