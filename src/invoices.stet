@@ -1,0 +1,126 @@
+// Rates a month's usage: allowances first, then prices, then credits, and last the commitment.
+import time
+import ./amounts { add, Money, Quantity }
+import ./credits { ByProduct, CreditLine, Credits }
+import ./meters { Meter, Name }
+import ./plans { Product }
+import ./pricing { TierLine }
+import ./usage { Usage }
+
+// `free` is the part of the allowance that was used.
+pub type ProductLine {
+  pub readonly name: Name,
+  pub readonly meter: Meter,
+  pub readonly used: Quantity,
+  pub readonly free: Quantity,
+  pub readonly billable: Quantity,
+  pub readonly tiers: List<TierLine>,
+  pub readonly amount: Money,
+}
+  claim @used == @free + @billable
+  claim @billable == @tiers.sum(tier => tier.units)
+  claim @amount.units == @tiers.sum(tier => tier.amount.units)
+
+// The products are in the plan's order, and the credits in the order in which they were spent.
+pub type Invoice {
+  pub readonly month: time.YearMonth,
+  pub readonly products: List<ProductLine>,
+  pub readonly subtotal: Money,
+  pub readonly credits: List<CreditLine>,
+  pub readonly credit_spent: Money,
+  pub readonly commitment: Money,
+  pub readonly shortfall: Money,
+  pub readonly amount_due: Money,
+}
+  claim @subtotal.units == @products.sum(line => line.amount.units)
+  claim @credit_spent.units == @credits.sum(line => line.spent.units)
+  claim @amount_due == @subtotal - @credit_spent + @shortfall
+
+  // Cash and credit together come to the charges or to the commitment, whichever is more. So the
+  // promise is kept, and every cent of credit that's spent is a cent less to pay.
+  claim @amount_due + @credit_spent == max(@subtotal, @commitment)
+
+// Fails only if an amount is too large. `opening` is left as it is, so rating twice is harmless.
+pub fn rate(usage: Usage, opening: Credits) -> Invoice {
+  claim if succeeds {
+    result.month == usage.month and result.commitment == usage.plan.commitment
+  }
+
+  claim if succeeds { bills_plan(result.products, usage) }
+  claim if succeeds {
+    is_permutation(result.credits.map(line => line.credit), opening)
+  }
+
+  claim if succeeds { credits.pays_only_eligible(result.credits, usage.month) }
+  claim if succeeds { credits.spends_soonest_first(result.credits, usage.month) }
+
+  // No product is paid for twice, and none is left unpaid while a credit for it has something left.
+  claim if succeeds {
+    every line in result.products {
+      credits.cents_paid(result.credits, line.name) <= line.amount.units
+    }
+  }
+
+  claim if succeeds {
+    every line in result.products {
+      every kept in result.credits {
+        if kept.remaining > 0 and kept.credit.is_eligible(line.name, usage.month) {
+          credits.cents_paid(result.credits, line.name) == line.amount.units
+        }
+      }
+    }
+  }
+
+  var products = List<ProductLine>(), charges = ByProduct(), subtotal: Money = 0
+  for product in usage.plan.products {
+    line = rate_product(product, usage.used(product))
+    charges[line.name] = line.amount
+    subtotal = add(subtotal, line.amount)
+    products.push(line)
+  }
+
+  credit_lines = credits.spend(opening, charges, usage.month)
+  credit_spent = credit_lines.sum(line => line.spent)
+
+  // The shortfall is measured before credits, or they would be spent for nothing (see NOTES.md).
+  commitment = usage.plan.commitment
+  shortfall = max(commitment - subtotal, 0)
+
+  Invoice {
+    month: usage.month,
+    products,
+    subtotal,
+    credits: credit_lines,
+    credit_spent,
+    commitment,
+    shortfall,
+    amount_due: subtotal - credit_spent + shortfall,
+  }
+}
+
+fn rate_product(product: Product, used: Quantity) -> ProductLine {
+  claim if succeeds { result.used == used and result.bills(product) }
+
+  free = min(used, product.free_units)
+  billable = used - free
+  tiers = product.pricing.price(billable)
+  var amount: Money = 0
+  for tier in tiers { amount = add(amount, tier.amount) }
+
+  ProductLine { name: product.name, meter: product.meter, used, free, billable, tiers, amount }
+}
+
+// Whether the line charges the product's prices for what was used beyond its allowance.
+pub spec fn ProductLine.bills(self, product: Product) -> Bool {
+  @name == product.name
+    and @meter == product.meter
+    and @billable == max(@used - product.free_units, 0)
+    and product.pricing.is_priced_as(@billable, @tiers)
+}
+
+// Whether each of the plan's products has one line, which bills what its meter counted.
+pub spec fn bills_plan(lines: [ProductLine], usage: Usage) -> Bool {
+  lines.size == usage.plan.products.size and every i, product in usage.plan.products {
+    usage.has_counted(product, lines[i].used) and lines[i].bills(product)
+  }
+}
