@@ -1,4 +1,5 @@
 // Spends a customer's credits on one month's charges.
+import json { Json }
 import time
 import ./amounts { Money }
 import ./meters { Name }
@@ -8,6 +9,7 @@ pub type Coverage = all_products | only(List<Name>)
 
 // `expires` is the credit's last valid day.
 pub data Credit { id: Name, balance: Money, covers: Coverage, expires: time.Date? = none }
+pub Credit is Json
 
 pub type Credits = List<Credit>
   where every i in 0..it.size {

@@ -1,4 +1,5 @@
 // Counts one product's readings as their sum, their peak or their distinct users.
+import csv
 import time
 import ./amounts { Quantity }
 
@@ -12,6 +13,7 @@ pub type Meter =
 
 // Only a meter of distinct users needs to know the user.
 pub data Reading { date: time.Date, product: Name, quantity: Quantity, user: Name? = none }
+pub Reading is csv.Csv
 
 pub table TallyError | message: Str {
   no_user            | "the product counts distinct users, so the reading needs a user"

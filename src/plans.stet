@@ -1,4 +1,5 @@
 // What a customer has signed up for.
+import json { Json }
 import ./amounts { Money, Quantity }
 import ./meters { Meter, Name }
 import ./pricing { Pricing }
@@ -13,3 +14,4 @@ pub type Products = List<Product>
 
 // The commitment is the least that the customer has promised to spend in a month.
 pub data Plan { products: Products, commitment: Money = 0 }
+pub Plan is Json

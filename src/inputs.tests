@@ -1,0 +1,101 @@
+import time
+import ./credits { Credit }
+import ./pricing { Block, Tier }
+
+const plan_json: [u8] = embed "../example/plan.json"
+const credits_json: [u8] = embed "../example/credits.json"
+
+test "a plan is read with its exact prices" {
+  plan = parse_plan(plan_json)
+  expect plan.commitment == 500
+  expect plan.products.map(product => product.meter) == [:sum, :distinct_users, :peak]
+  expect plan.products.map(product => Int(product.free_units)) == [1000, 0, 500]
+  expect plan.products[0].pricing is :graduated(tiers)
+    and tiers[1] == Tier { up_to: 100_000, unit_price: 0.0075 }
+  expect plan.products[2].pricing == :block(Block { size: 1000, price: 12.50 })
+}
+
+test "a bad plan is refused, and the error says where" {
+  (good, bad, path) = each(
+    ("500.00", "-1", "commitment"),
+    ("500.00", "500.001", "commitment"),
+    (`"seats"`, `"messages"`, "products"),
+    (`"seats"`, `" "`, "products[1].name"),
+    (`"peak"`, `"mean"`, "products[2].meter"),
+    (`"free_units": 500`, `"free_unit": 500`, "products[2].free_unit"),
+    ("100000", "10000", "products[0].pricing.graduated"),
+    ("0.0075", "-0.0075", "products[0].pricing.graduated[1].unit_price"),
+    ("0.0075", "0.00000000001", "products[0].pricing.graduated[1].unit_price"),
+    (`"size": 1000`, `"size": 0`, "products[2].pricing.block.size"),
+  )
+  _ = parse_plan(plan_json.replace(good, bad)) catch e {
+    expect e.path == path
+    return
+  }
+
+  panic("the plan was accepted")
+}
+
+test "credits are read with what they cover and when they expire" {
+  expect parse_credits(credits_json)[..2] == [
+    Credit { id: "goodwill", balance: 40, covers: :all_products },
+    Credit {
+      id: "launch",
+      balance: 250,
+      covers: :only(["messages"]),
+      expires: time.Date.of(2027, 3, 31),
+    },
+  ]
+}
+
+test "bad credits are refused" {
+  (good, bad) = each(
+    ("40.00", "-40.00"),
+    ("trial", "launch"),
+    ("2027-03-31", "2027-02-30"),
+    ("expires", "expiry"),
+    (`, "covers": "all_products"`, ""),
+  )
+  expect parse_credits(credits_json.replace(good, bad)) fails json.Error { .. }
+}
+
+// Returns what the meters for messages, seats and requests count.
+fn used(text: Str) -> List<Int> {
+  var file = ReadingsFile(Usage(parse_plan(plan_json), time.YearMonth { year: 2027, month: 1 }))
+  for line in text.lines() { file.add_line(line) }
+  month = file.finish()
+  month.plan.products.map(product => month.used(product))
+}
+
+const header = "date,product,quantity,user\n"
+
+test "columns are found by name, and the user's can be left out" {
+  expect used("note,quantity,product,date\nhi,7,messages,2027-01-02\n") == [7, 0, 0]
+}
+
+test "a quoted cell may hold a comma or a line break" {
+  expect used(
+    "{header}2027-01-02,seats,1,\"a,b\"\n2027-01-02,seats,1,\"a\nb\"\n2027-01-02,seats,1,ab"
+  ) == [0, 3, 0]
+}
+
+test "a file needs its header, even with no readings" {
+  expect used(header) == [0, 0, 0]
+  expect used(each("", "2027-01-02,messages,7\n")) fails BadLine { line: 1, .. }
+}
+
+test "a bad row is refused with its line number" {
+  row = each(
+    "2027-01-02,messages,-1,",
+    "2027-01-02,messages,1.5,",
+    "2027-01-02,messages,,",
+    "2027-01-02,messages,9223372036854775807,",
+    "2027-01-32,messages,1,",
+    "2027-02-01,messages,1,",
+    "2027-01-02,faxes,1,",
+    "2027-01-02,seats,1,",
+    "2027-01-02,messages",
+    "2027-01-02,seats,1,\"ann",
+  )
+  expect used("{header}2027-01-02,messages,1,\n{row}") fails BadLine { line: 3, .. }
+}
