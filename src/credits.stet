@@ -29,6 +29,8 @@ pub type CreditLine {
   claim @credit.balance == @spent + @remaining
   claim @spent.units == @paid.values().sum(amount => amount.units)
 
+pub CreditLine is Json
+
 // A credit that's valid on any day of the month can pay for all of that month.
 pub fn Credit.is_expired(self, month: time.YearMonth) -> Bool {
   @expires is some(last_day) and last_day.year_month() < month

@@ -1,4 +1,5 @@
 // Rates a month's usage: allowances first, then prices, then credits, and last the commitment.
+import json { Json }
 import time
 import ./amounts { add, Money, Quantity }
 import ./credits { ByProduct, CreditLine, Credits }
@@ -21,6 +22,8 @@ pub type ProductLine {
   claim @billable == @tiers.sum(tier => tier.units)
   claim @amount.units == @tiers.sum(tier => tier.amount.units)
 
+pub ProductLine is Json
+
 // The products are in the plan's order, and the credits in the order in which they were spent.
 pub type Invoice {
   pub readonly month: time.YearMonth,
@@ -39,6 +42,8 @@ pub type Invoice {
   // Cash and credit together come to the charges or to the commitment, whichever is more. So the
   // promise is kept, and every cent of credit that's spent is a cent less to pay.
   claim @amount_due + @credit_spent == max(@subtotal, @commitment)
+
+pub Invoice is Json
 
 // Fails only if an amount is too large. `opening` is left as it is, so rating twice is harmless.
 pub fn rate(usage: Usage, opening: Credits) -> Invoice {
