@@ -8,6 +8,7 @@ import ./amounts { AmountTooLarge }
 import ./credits { Credits }
 import ./inputs { BadLine, ReadingsFile }
 import ./invoices
+import ./printing
 import ./usage { Usage }
 
 // Rates one month of metered usage, and prints the invoice.
@@ -16,10 +17,11 @@ data Options {
   readings: cli.FileOrDash,  // the month's readings, as CSV, or - for standard input
   month: time.YearMonth,     // the month to bill, such as 2027-01
   credits: cli.File?,        // the opening credits, as JSON
+  as_json: Bool,             // print the invoice as JSON
 }
 
 Options is cli.Cli {
-  plan as "PLAN", readings as "READINGS", month as "--month YYYY-MM"
+  plan as "PLAN", readings as "READINGS", month as "--month YYYY-MM", as_json as "--json"
 }
 
 // Input that was read, but can't be billed.
@@ -49,7 +51,11 @@ fn read_credits(named: cli.File?) -> Credits {
 fn invoice_text(options: Options) -> Text {
   opening = read_credits(options.credits)
   invoice = invoices.rate(read_usage(options), opening)
-  "{json.pretty(json.encode(invoice))}\n"
+  if options.as_json {
+    "{json.pretty(json.encode(invoice))}\n"
+  } else {
+    printing.invoice_text(invoice)
+  }
 }
 
 // Prints the message on standard error, with any control characters escaped, and returns the code.

@@ -4,6 +4,7 @@ import server/scenarios { CommandResult, run_command, write_file }
 const plan: [u8] = embed "../example/plan.json"
 const opening: [u8] = embed "../example/credits.json"
 const readings: [u8] = embed "../example/readings.csv"
+const invoice_txt: Str = embed "../example/invoice.txt"
 const invoice_json: Str = embed "../example/invoice.json"
 
 const header = "date,product,quantity\n"
@@ -24,9 +25,15 @@ fn failure(exit_code: u8, message: Str) -> CommandResult {
   CommandResult { exit_code, stderr: "invoice: {message}\n" }
 }
 
+test "the example's invoice, as text" with scenarios {
+  with_example(() => {
+    expect run_command(example) == CommandResult { stdout: invoice_txt }
+  })
+}
+
 test "the example's invoice, as JSON" with scenarios {
   with_example(() => {
-    expect run_command(example) == CommandResult { stdout: invoice_json }
+    expect run_command("{example} --json") == CommandResult { stdout: invoice_json }
   })
 }
 

@@ -22,7 +22,7 @@ example=$(dirname "$0")/../example
 
 expect_exit 0 "$PROGRAM" "$example/plan.json" "$example/readings.csv" --month 2027-01 \
   --credits "$example/credits.json"
-diff "$example/invoice.json" out
+diff "$example/invoice.txt" out
 
 expect_exit 1 "$PROGRAM" "$example/plan.json" "$example/readings.csv" --month 2027-02
 expect_text err "isn't in the month"
