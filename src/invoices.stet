@@ -77,7 +77,15 @@ pub fn rate(usage: Usage, opening: Credits) -> Invoice {
   }
 
   var products = List<ProductLine>(), charges = ByProduct(), subtotal: Money = 0
-  for product in usage.plan.products {
+  for index, product in usage.plan.products {
+    // Products have different names, so no charge replaces another.
+    invariant every later in index..usage.plan.products.size {
+      not charges.has(usage.plan.products[later].name)
+    }
+
+    invariant every done in products { charges.get(done.name) == done.amount }
+    invariant subtotal.units == charges.values().sum(amount => amount.units)
+
     line = rate_product(product, usage.used(product))
     charges[line.name] = line.amount
     subtotal = add(subtotal, line.amount)

@@ -1,4 +1,6 @@
 // The command. It reads the files, hands them to the library and prints the invoice.
+must only panic explicitly
+
 import cli
 import io
 import json

@@ -10,7 +10,9 @@ pub type Tiers = List<Tier>
     "must have an up_to on every tier but the last, each above 0 and above the one before"
 
 // How many units come before this tier.
-fn start_of(tiers: [Tier], index: Int) -> Int {
+fn start_of(tiers: [Tier], index: Size) -> Quantity {
+  require index < tiers.size
+
   if index == 0 { 0 } else { tiers[index - 1].up_to else 0 }
 }
 
@@ -31,7 +33,7 @@ pub data TierLine {
   blocks: Blocks? = none,
   price: Price,
   amount: Money,
-}
+} where if up_to is some(end) { above < end }
 
 pub data Blocks { count: Quantity, size: BlockSize }
 
@@ -41,6 +43,19 @@ pub fn Pricing.price(self, billable: Quantity) -> List<TierLine> {
 
   // No unit is lost, and none is billed twice.
   claim if succeeds { result.sum(line => line.units) == billable }
+
+  // The tiers leave no gap and don't overlap, so each unit's number is in exactly one of them.
+  claim if succeeds {
+    every unit in 1..=billable {
+      any line in result { line.spans(unit) }
+    }
+  }
+
+  claim if succeeds {
+    every i in 0..result.size {
+      every j in 0..i { result[j].up_to is some(end) and end <= result[i].above }
+    }
+  }
 
   match self {
     :graduated(tiers) => price_graduated(tiers, billable)
@@ -156,5 +171,7 @@ fn Tier.last_unit(self, billable: Quantity) -> Quantity {
 }
 
 fn Tier.line(self, above: Quantity, units: Quantity) -> TierLine {
+  require if @up_to is some(end) { above < end }
+
   TierLine { above, up_to: @up_to, units, price: @unit_price, amount: cost(units, @unit_price) }
 }
