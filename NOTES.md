@@ -29,3 +29,23 @@
 6. The invoice adds up to the cent. No charge is paid twice, and what's due is never negative.
 7. A shortfall brings my spending up to what I promised and no further, and never cancels what a
    credit saved me.
+
+## Other rules
+
+- Quantities are whole numbers, and a reading can't be negative, so it can't correct an earlier one.
+- There's one currency, with two decimal places. A price may have ten, and more are refused.
+- Each tier's amount is rounded by itself, with half a cent going up, and nothing else is rounded.
+- Volume tiers can make a larger month cost less than a smaller one. That isn't corrected.
+- Free units that aren't used are worth nothing, and don't carry over.
+- Every row of the readings counts, so a row that's repeated is added twice by a `sum` meter.
+- One bad reading refuses the whole month. So does a readings file with no header, but a header
+  alone is a month with no usage.
+- Dates have no time zone. Names and user ids are compared exactly, with their case and spaces.
+- An unknown field in the plan or the credits is refused.
+- Of credits that expire on the same day, the one that names fewer products is spent first, and then
+  the one that's listed first. Credits that never expire go last, in the same order.
+- No credit pays for a shortfall, not even one that covers all products.
+- A credit may name a product that isn't in the plan.
+- An expired credit is still listed, with its whole balance remaining.
+- A count over 2^63 - 1, an amount over that many cents, or a price over 922,337,203.6854775807 is
+  refused.
