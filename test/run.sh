@@ -30,5 +30,11 @@ expect_text err "isn't in the month"
 expect_exit 2 "$PROGRAM" missing - --month 2027-01
 expect_text err 'no such file or folder'
 
+if [ -w /dev/full ]; then
+  expect_exit 3 sh -c '"$@" > /dev/full' sh "$PROGRAM" "$example/plan.json" \
+    "$example/readings.csv" --month 2027-01
+  expect_text err 'the output is incomplete'
+fi
+
 expect_exit 0 "$PROGRAM" --help
 expect_text out usage
