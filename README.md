@@ -118,7 +118,8 @@ For every invoice that `invoices.rate` returns:
 - Every tier is shown, and every billable unit lands in exactly one: its own slice's for graduated
   prices, and the tier reached for volume prices. A block price charges for the fewest blocks that
   hold the units. Each tier's amount is its units or blocks times its price, to the nearest cent.
-- A credit pays only for products that it covers, and not for a month after it has expired.
+- A credit pays only for products that it covers and that are on the invoice, and not for a month
+  after it has expired.
 - A credit pays for nothing that one which expires sooner, and has something left, could have paid
   for. No product is left unpaid while an eligible credit has something left, or is paid for twice.
 - Every credit appears once, and its opening balance equals what's spent plus what remains.

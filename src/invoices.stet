@@ -59,6 +59,15 @@ pub fn rate(usage: Usage, opening: Credits) -> Invoice {
   claim if succeeds { credits.pays_only_eligible(result.credits, usage.month) }
   claim if succeeds { credits.spends_soonest_first(result.credits, usage.month) }
 
+  // No credit is spent on something that isn't on the invoice.
+  claim if succeeds {
+    every name: Text {
+      if credits.cents_paid(result.credits, name) > 0 {
+        any line in result.products { line.name == name }
+      }
+    }
+  }
+
   // No product is paid for twice, and none is left unpaid while a credit for it has something left.
   claim if succeeds {
     every line in result.products {
