@@ -19,10 +19,18 @@ pub spec fn is_cost(amount: Money, count: Int, price: Price) -> Bool {
   -50_000_000 < amount.units * 100_000_000 - count * price.units <= 50_000_000
 }
 
+// What `count` at `price` comes to in cents, however large that is.
+pub spec fn cost_in_cents(count: Int, price: Price) -> Int {
+  claim if count >= 0 { result >= 0 }
+
+  (count * price.units + 50_000_000) / 100_000_000
+}
+
 // This is the only place where money is rounded.
 pub fn cost(count: Quantity, price: Price) -> Money {
   claim if succeeds { is_cost(result, count, price) }
-  claim if count * price.units <= Int.max_value() * 100_000_000 { succeeds }
+  claim if succeeds { result.units == cost_in_cents(count, price) }
+  claim fails == (cost_in_cents(count, price) > Int.max_value())
 
   cents = count.mul_div(price.units, price_units_per_cent, :half_up) else fail AmountTooLarge {}
   Cents.units(cents)

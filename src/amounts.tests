@@ -17,3 +17,9 @@ test "an amount that doesn't fit is refused" {
   expect add(most, 0.01) fails AmountTooLarge {}
   expect cost(Int.max_value(), 0.02) fails AmountTooLarge {}
 }
+
+test "a cost is only too large if it still is after rounding" {
+  // These come to 0.21 and 1.21 of a cent over the largest amount.
+  expect cost(9_223_371_944_621_056_361, 0.0100000001).units == Int.max_value()
+  expect cost(9_223_371_944_621_056_362, 0.0100000001) fails AmountTooLarge {}
+}

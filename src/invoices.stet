@@ -45,8 +45,12 @@ pub type Invoice {
 
 pub Invoice is Json
 
-// Fails only if an amount is too large. `opening` is left as it is, so rating twice is harmless.
+// `opening` is left as it is, so rating twice is harmless.
 pub fn rate(usage: Usage, opening: Credits) -> Invoice {
+  // Every month gets an invoice, unless its charges come to more than a Money can hold.
+  claim fails == (charges_in_cents(usage) > Int.max_value())
+  claim if succeeds { result.subtotal.units == charges_in_cents(usage) }
+
   claim if succeeds {
     result.month == usage.month and result.commitment == usage.plan.commitment
   }
@@ -92,6 +96,8 @@ pub fn rate(usage: Usage, opening: Credits) -> Invoice {
       not charges.has(usage.plan.products[later].name)
     }
 
+    invariant subtotal.units
+      == usage.plan.products[..index].sum(done => product_cents(done, usage.count_for(done)))
     invariant every done in products { charges.get(done.name) == done.amount }
     invariant subtotal.units == charges.values().sum(amount => amount.units)
 
@@ -122,6 +128,8 @@ pub fn rate(usage: Usage, opening: Credits) -> Invoice {
 
 fn rate_product(product: Product, used: Quantity) -> ProductLine {
   claim if succeeds { result.used == used and result.bills(product) }
+  claim fails == (product_cents(product, used) > Int.max_value())
+  claim if succeeds { result.amount.units == product_cents(product, used) }
 
   free = min(used, product.free_units)
   billable = used - free
@@ -145,4 +153,15 @@ pub spec fn bills_plan(lines: [ProductLine], usage: Usage) -> Bool {
   lines.size == usage.plan.products.size and every i, product in usage.plan.products {
     usage.has_counted(product, lines[i].used) and lines[i].bills(product)
   }
+}
+
+// What the product's prices come to beyond its allowance, however large that is.
+pub spec fn product_cents(product: Product, used: Int) -> Int {
+  claim result >= 0
+
+  product.pricing.charge_in_cents(max(used - product.free_units, 0))
+}
+
+pub spec fn charges_in_cents(usage: Usage) -> Int {
+  usage.plan.products.sum(product => product_cents(product, usage.count_for(product)))
 }

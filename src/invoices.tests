@@ -1,4 +1,4 @@
-import ./amounts { AmountTooLarge }
+import ./amounts { AmountTooLarge, Cents }
 import ./credits { Credit }
 import ./meters { Reading }
 import ./plans { Plan }
@@ -65,4 +65,13 @@ test "a subtotal that doesn't fit is refused" {
   second = Product { ..first, name: "b" }
   expect invoice_for(Plan { products: [first] }, Int.max_value()).subtotal.units == Int.max_value()
   expect invoice_for(Plan { products: [first, second] }, Int.max_value()) fails AmountTooLarge {}
+}
+
+test "the largest charges, credits and commitment can all be on one invoice" {
+  most = Money(Cents.units(Int.max_value()))
+  product = Product { name: "a", meter: :sum, pricing: :block(Block { size: 1, price: 0.01 }) }
+  opening: Credits = [credit(most), Credit { ..credit(most), id: "spare" }]
+  invoice = invoice_for(Plan { products: [product], commitment: most }, Int.max_value(), opening)
+  expect invoice.credit_spent == most and invoice.amount_due == 0
+  expect invoice.credits[1].remaining == most
 }

@@ -1,5 +1,5 @@
 // Turns a number of billable units into one priced line for each tier.
-import ./amounts { cost, is_cost, Money, Price, Quantity }
+import ./amounts { cost, cost_in_cents, is_cost, Money, Price, Quantity }
 
 // A tier starts where the one before it ends, and includes unit number `up_to`.
 pub data Tier { up_to: Quantity?, unit_price: Price }
@@ -41,6 +41,13 @@ pub data Blocks { count: Quantity, size: BlockSize }
 pub fn Pricing.price(self, billable: Quantity) -> List<TierLine> {
   claim if succeeds { @is_priced_as(billable, result) }
 
+  // It only refuses a charge that's too large to hold.
+  claim if succeeds {
+    result.sum(line => line.amount.units) == @charge_in_cents(billable)
+  } else {
+    @charge_in_cents(billable) > Int.max_value()
+  }
+
   // No unit is lost, and none is billed twice.
   claim if succeeds { result.sum(line => line.units) == billable }
 
@@ -73,6 +80,40 @@ pub spec fn Pricing.is_priced_as(self, billable: Int, lines: [TierLine]) -> Bool
     }
     :block(block) => lines.size == 1 and lines[0].has_blocks(block, billable)
   }
+}
+
+// What the billable units come to, however large that is.
+pub spec fn Pricing.charge_in_cents(self, billable: Int) -> Int {
+  claim if billable >= 0 { result >= 0 }
+
+  match self {
+    :graduated(tiers) => range_list(0, tiers.size).sum(i => graduated_cents(tiers, i, billable))
+    :volume(tiers) => range_list(0, tiers.size).sum(i => volume_cents(tiers, i, billable))
+    :block(block) => cost_in_cents((billable + block.size - 1) / block.size, block.price)
+  }
+}
+
+// How many of the billable units fit in the first `count` tiers.
+pub spec fn units_within(tiers: [Tier], count: Int, billable: Int) -> Int {
+  last = tiers.get(count - 1) else return 0
+  if last.up_to is some(end) { min(end, billable) } else { billable }
+}
+
+pub spec fn graduated_cents(tiers: [Tier], index: Int, billable: Int) -> Int {
+  claim result >= 0
+
+  tier = tiers.get(index) else return 0
+  units = units_within(tiers, index + 1, billable) - units_within(tiers, index, billable)
+  if units > 0 { cost_in_cents(units, tier.unit_price) } else { 0 }
+}
+
+pub spec fn volume_cents(tiers: [Tier], index: Int, billable: Int) -> Int {
+  claim if billable >= 0 { result >= 0 }
+
+  tier = tiers.get(index) else return 0
+  is_reached = units_within(tiers, index, billable) < billable
+    and units_within(tiers, index + 1, billable) == billable
+  if is_reached { cost_in_cents(billable, tier.unit_price) } else { 0 }
 }
 
 // Whether unit number `unit` is in the line's range. The first unit is number 1.
@@ -118,8 +159,17 @@ fn price_graduated(tiers: Tiers, billable: Quantity) -> List<TierLine> {
 
   claim if succeeds { result.sum(line => line.units) == billable }
 
+  spec cents = range_list(0, tiers.size).sum(i => graduated_cents(tiers, i, billable))
+  claim if succeeds {
+    result.sum(line => line.amount.units) == cents
+  } else {
+    cents > Int.max_value()
+  }
+
   var lines = List<TierLine>()
   for index, tier in tiers {
+    invariant lines.sum(line => line.amount.units)
+      == range_list(0, index).sum(i => graduated_cents(tiers, i, billable))
     invariant lines.sum(line => line.units)
       == if index < tiers.size { min(billable, start_of(tiers, index)) } else { billable }
 
@@ -140,8 +190,17 @@ fn price_by_volume(tiers: Tiers, billable: Quantity) -> List<TierLine> {
 
   claim if succeeds { result.sum(line => line.units) == billable }
 
+  spec cents = range_list(0, tiers.size).sum(i => volume_cents(tiers, i, billable))
+  claim if succeeds {
+    result.sum(line => line.amount.units) == cents
+  } else {
+    cents > Int.max_value()
+  }
+
   var lines = List<TierLine>()
   for index, tier in tiers {
+    invariant lines.sum(line => line.amount.units)
+      == range_list(0, index).sum(i => volume_cents(tiers, i, billable))
     invariant lines.sum(line => line.units)
       == if index < tiers.size and billable > start_of(tiers, index) { 0 } else { billable }
 

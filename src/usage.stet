@@ -67,9 +67,15 @@ pub fn Usage.used(self, product: Product) -> Quantity {
 pub spec fn Usage.has_counted(self, product: Product, used: Int) -> Bool {
   @tallies.get(product.name) is some(tally)
     and tally.counts(product.meter, @recorded.filter(reading => reading.product == product.name))
-    and match tally {
-      :sum(total) => used == total
-      :peak(highest) => used == highest
-      :distinct_users(users) => used == users.size
-    }
+    and used == @count_for(product)
+}
+
+// The number on the product's meter.
+pub spec fn Usage.count_for(self, product: Product) -> Int {
+  tally = @tallies.get(product.name) else return 0
+  match tally {
+    :sum(total) => total
+    :peak(highest) => highest
+    :distinct_users(users) => users.size
+  }
 }
