@@ -30,6 +30,13 @@ pub type Usage {
   }
   claim every name, _ in @tallies { @plan.products.any(product => product.name == name) }
 
+  // Nothing from another month, or for a product that I don't have, is ever counted.
+  claim every reading in @recorded {
+    reading.date.year == @month.year
+      and reading.date.month == @month.month
+      and @plan.products.any(product => product.name == reading.product)
+  }
+
 pub fn Usage.new(take plan: Plan, month: time.YearMonth) -> Usage {
   claim result.plan == old plan and result.month == month and result.recorded.size == 0
 
@@ -48,10 +55,27 @@ pub fn Usage.record(edit self, reading: Reading) {
     @plan.products.any(product => product.name == reading.product)
   }
 
+  // Every reading that can be billed is accepted.
+  claim succeeds == (old self).can_bill(reading)
+  claim if fails { identical(self, old self) }
+
   if reading.date.year_month() != @month { fail ReadingError.outside_month }
   edit tally = @tallies.get(reading.product) else fail ReadingError.unknown_product
   tally.add(reading) catch reason { fail ReadingError.not_counted(reason) }
   @recorded = proof_only(@recorded + [reading])
+}
+
+// Whether the reading is from this month, and one of the plan's meters can count it.
+pub spec fn Usage.can_bill(self, reading: Reading) -> Bool {
+  reading.date.year == @month.year
+    and reading.date.month == @month.month
+    and any product in @plan.products {
+      product.name == reading.product and match product.meter {
+        :sum => @count_for(product) + reading.quantity <= Int.max_value()
+        :peak => true
+        :distinct_users => reading.user is not none
+      }
+    }
 }
 
 // What the product's meter has counted so far. The product has to be one of the plan's.
