@@ -18,12 +18,19 @@ type Width = Int where 1 <= it <= 6
 type Mills = Int where 0 <= it <= 60  // Tenths of a cent.
 type FewCents = Int where 0 <= it <= 90
 
-table Expiry | date: Str? {
-  last_month | "2026-12-31"
-  first_day  | "2027-01-01"
-  last_day   | "2027-01-31"
-  next_year  | "2028-01-01"
-  no_expiry  | none
+// There's a year on each side of it for credits to expire in.
+type BilledMonth = time.YearMonth where 1 <= it.year <= 9998
+type Day = Int where 1 <= it <= 31  // In a shorter month, the last few mean its last day.
+
+// These are in order, and count from the month that's billed.
+table Expiry | months_ahead: Int? | day: Day {
+  long_ago   | -11                | 1
+  last_month | -1                 | 31
+  first_day  | 0                  | 1
+  last_day   | 0                  | 31
+  next_month | 1                  | 1
+  much_later | 11                 | 1
+  no_expiry  | none               | 1
 }
 
 // `steps` has the width and price of each tier but the last. `price` is the last tier's or a
@@ -37,10 +44,8 @@ data Offer {
   block_size: Width,
 }
 
-data Use { item: Item, quantity: Small, user: User }
+data Use { item: Item, quantity: Small, user: User, day: Day }
 data Grant { cents: FewCents, covers: [Bool; 3]?, expiry: Expiry }
-
-const january = time.YearMonth { year: 2027, month: 1 }
 
 fn counted(meter: Meter, readings: [Use]) -> Int {
   match meter {
@@ -86,7 +91,8 @@ fn Offer.tier_charges(self, used: Int) -> List<(Int, Int)> {
 }
 
 fn Grant.may_pay(self, item: Item) -> Bool {
-  @expiry is not :last_month and (if @covers is some(flags) { flags[Int(item)] } else { true })
+  (@expiry is not :long_ago | :last_month)
+    and (if @covers is some(flags) { flags[Int(item)] } else { true })
 }
 
 fn Grant.breadth(self) -> Int {
@@ -128,7 +134,11 @@ fn Offer.product(self, item: Item) -> Product {
   Product { name: item.name, meter: @meter, free_units: @free else 0, pricing }
 }
 
-fn Grant.credit(self, index: Int) -> Credit {
+fn date_in(month: time.YearMonth, day: Day) -> time.Date {
+  time.Date.of(month.year, month.month, day) else month.last_day()
+}
+
+fn Grant.credit(self, index: Int, month: BilledMonth) -> Credit {
   Credit {
     id: "{index}",
     balance: Cents.units(@cents),
@@ -137,28 +147,31 @@ fn Grant.credit(self, index: Int) -> Credit {
     } else {
       :all_products
     },
-    expires: @expiry.date.map(text => time.Date.parse(text) else panic("not a date")),
+    expires: @expiry.months_ahead.map(ahead => {
+      date_in(month.plus_months(ahead) else panic("it's within a year"), @expiry.day)
+    }),
   }
 }
 
 test "an invoice agrees with the model" (
+  month: BilledMonth,
   offers: [Offer; 3],
   readings: List<Use>,
   grants: List<Grant>,
   promised: FewCents,
 ) {
   products = Item.all.map(item => offers[Int(item)].product(item))
-  var usage = Usage(Plan { products, commitment: Cents.units(promised) }, january)
+  var usage = Usage(Plan { products, commitment: Cents.units(promised) }, month)
   for one in readings {
     usage.record(Reading {
-      date: january.last_day(),
+      date: date_in(month, one.day),
       product: one.item.name,
       quantity: one.quantity,
       user: one.user.name,
     })
   }
 
-  invoice = invoices.rate(usage, List.filled_by(grants.size, at => grants[at].credit(at)))
+  invoice = invoices.rate(usage, List.filled_by(grants.size, at => grants[at].credit(at, month)))
 
   var charges = List<Int>()
   for index, item in Item.all {
