@@ -1,5 +1,7 @@
+import ./amounts { AmountTooLarge }
 import ./invoices
 import ./meters { Name, Reading }
+import ./months { Month, sample_size }
 import ./plans { Plan, Product }
 import ./pricing { Tier }
 import ./usage { Usage }
@@ -36,4 +38,82 @@ test "a price is shown exactly" {
   expect price(1200) == "1,200.00"
   expect price(0.5) == "0.50"
   expect price(0.0000000001) == "0.0000000001"
+}
+
+// What follows says what a customer should read, and calls none of the code that prints it.
+
+fn grouped(number: Int) -> Text {
+  if number < 1000 { "{number}" } else { "{grouped(number / 1000)},{(number % 1000).zero_pad(3)}" }
+}
+
+// Writes a number that counts in `places` decimal places, with no zeros to spare after the cents.
+fn figure(units: Int, places: Int = 2) -> Text {
+  if places > 2 and units % 10 == 0 { return figure(units / 10, places - 1) }
+  "{grouped(units / 10.pow(places))}.{(units % 10.pow(places)).zero_pad(places)}"
+}
+
+fn shown(name: Str) -> Text {
+  name.replace("\n", "\u{fffd}").replace("\r", "\u{fffd}").replace("\t", "\u{fffd}")
+}
+
+fn expected_product(product: ProductLine) -> List<Text> {
+  meter = product.meter.name.replace("_", " ")
+  var lines: List<Text> = ["{shown(product.name)} ({meter}) {grouped(product.used)}"]
+  if product.free != 0 { lines.push("Free {grouped(product.free)}") }
+  for tier in product.tiers {
+    label = if tier.blocks is some(blocks) {
+      noun = if blocks.count == 1 { "block" } else { "blocks" }
+      "{grouped(blocks.count)} {noun} of {grouped(blocks.size)}"
+    } else if product.tiers.size == 1 {
+      "Each unit"
+    } else if tier.up_to is some(end) {
+      "{grouped(tier.above + 1)} to {grouped(end)}"
+    } else {
+      "Over {grouped(tier.above)}"
+    }
+
+    unit_price = figure(tier.price.units, 10)
+    lines.push("{label} {grouped(tier.units)} {unit_price} {figure(tier.amount.units)}")
+  }
+
+  lines + ["Total {figure(product.amount.units)}", ""]
+}
+
+fn expected_credit(line: CreditLine, month: time.YearMonth) -> List<Text> {
+  expiry = match line.credit.expires {
+    none => "never"
+    some(day) => if day < month.first_day() { "{day} (expired)" } else { "{day}" }
+  }
+
+  sums = [line.credit.balance, line.spent, line.remaining].map(sum => figure(sum.units)).join(" ")
+  payments = line.paid.map((product, amount) => "for {shown(product)} {figure(amount.units)}")
+  ["{shown(line.credit.id)} {expiry} {sums}"] + payments
+}
+
+fn expected_lines(invoice: Invoice) -> List<Text> {
+  month = "{invoice.month.year.zero_pad(4)}-{invoice.month.month.zero_pad(2)}"
+  var lines: List<Text> = ["Invoice for {month}", "", "Charges Units Price Amount"]
+  lines += invoice.products.flat_map(product => expected_product(product))
+  lines.push("Subtotal {figure(invoice.subtotal.units)}")
+  if invoice.credits.size != 0 {
+    lines.push("Less credit {figure(invoice.credit_spent.units)}")
+  }
+
+  if invoice.commitment != 0 {
+    promised = figure(invoice.commitment.units)
+    lines.push("Shortfall against {promised} {figure(invoice.shortfall.units)}")
+  }
+
+  lines.push("Amount due {figure(invoice.amount_due.units)}")
+  if invoice.credits.size != 0 { lines += ["", "Credits Expires Opening Spent Remaining"] }
+  lines + invoice.credits.flat_map(line => expected_credit(line, invoice.month))
+}
+
+// The examples above and in example/ check the spaces between the columns.
+fn without_padding(line: Str) -> Text { line.words().list().join(" ") }
+
+test "the text shows every figure on a generated invoice, and nothing else" {
+  invoice = Month(each(0..sample_size)).invoice() catch AmountTooLarge(_) { return }
+  expect invoice_text(invoice).lines().map(line => without_padding(line))
+    == expected_lines(invoice).map(line => without_padding(line))
 }
