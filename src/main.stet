@@ -53,11 +53,7 @@ fn read_credits(named: cli.File?) -> Credits {
 fn invoice_text(options: Options) -> Text {
   opening = read_credits(options.credits)
   invoice = invoices.rate(read_usage(options), opening)
-  if options.as_json {
-    "{json.pretty(json.encode(invoice))}\n"
-  } else {
-    printing.invoice_text(invoice)
-  }
+  if options.as_json { printing.invoice_json(invoice) } else { printing.invoice_text(invoice) }
 }
 
 // Prints the message on standard error, with any control characters escaped, and returns the code.

@@ -1,4 +1,5 @@
 // Makes up valid months for other tests, with numbers of every size and names that need escaping.
+import json
 import random { Rng }
 import time
 import ./amounts { AmountTooLarge, Cents, FineDecimal, Money, Price, Quantity }
@@ -28,6 +29,36 @@ pub fn Month.invoice(self) -> Invoice {
   }
 
   invoices.rate(usage, @opening)
+}
+
+// Tests write JSON with these, so that they notice if the format of one of our types changes.
+// A member that's none is left out.
+pub fn json_object(members: [(Text, Text?)]) -> Text {
+  written = members.filter_map(((name, value)) => "{json.quote(name)}:{try value}")
+  "\{{written.join(",")}}"
+}
+
+pub fn json_list(items: [Text]) -> Text { "[{items.join(",")}]" }
+
+pub fn json_money(amount: Money) -> Text { with_places(amount.units, 2) }
+pub fn json_price(price: Price) -> Text { with_places(price.units, 10) }
+
+fn with_places(units: Int, places: Int) -> Text {
+  "{units / 10.pow(places)}.{(units % 10.pow(places)).zero_pad(places)}"
+}
+
+pub fn json_credit(credit: Credit) -> Text {
+  covers = match credit.covers {
+    :all_products => json.quote("all_products")
+    :only(covered) => json_object([("only", json_list(covered.map(name => json.quote(name))))])
+  }
+
+  json_object([
+    ("id", json.quote(credit.id)),
+    ("balance", json_money(credit.balance)),
+    ("covers", covers),
+    ("expires", credit.expires.map(day => json.quote("{day}"))),
+  ])
 }
 
 // Many of these would be the same name if they were trimmed, folded or read as numbers.

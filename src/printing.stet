@@ -1,4 +1,5 @@
-// Lays an invoice out as plain text.
+// Lays an invoice out as plain text or as JSON.
+import json
 import time
 import unicode
 import ./amounts { Money, Price }
@@ -8,6 +9,13 @@ import ./meters { Meter }
 import ./pricing { TierLine }
 
 type Row = List<Text>
+
+pub fn invoice_json(invoice: Invoice) -> Text {
+  // Whoever reads it gets this very invoice, with nothing left out or rounded.
+  claim json.means(result, invoice)
+
+  "{json.pretty(json.encode(invoice))}\n"
+}
 
 pub fn invoice_text(invoice: Invoice) -> Text {
   var text = "Invoice for {invoice.month}\n\n{charges_table(invoice)}"

@@ -1,7 +1,7 @@
 import ./amounts { AmountTooLarge }
 import ./invoices
 import ./meters { Name, Reading }
-import ./months { Month, sample_size }
+import ./months { json_credit, json_list, json_money, json_object, json_price, Month, sample_size }
 import ./plans { Plan, Product }
 import ./pricing { Tier }
 import ./usage { Usage }
@@ -116,4 +116,58 @@ test "the text shows every figure on a generated invoice, and nothing else" {
   invoice = Month(each(0..sample_size)).invoice() catch AmountTooLarge(_) { return }
   expect invoice_text(invoice).lines().map(line => without_padding(line))
     == expected_lines(invoice).map(line => without_padding(line))
+}
+
+fn json_tier(tier: TierLine) -> Text {
+  json_object([
+    ("above", "{tier.above}"),
+    ("up_to", tier.up_to.map(end => "{end}")),
+    ("units", "{tier.units}"),
+    (
+      "blocks",
+      tier.blocks.map(blocks => json_object([
+        ("count", "{blocks.count}"),
+        ("size", "{blocks.size}"),
+      ])),
+    ),
+    ("price", json_price(tier.price)),
+    ("amount", json_money(tier.amount)),
+  ])
+}
+
+fn json_product(product: ProductLine) -> Text {
+  json_object([
+    ("name", json.quote(product.name)),
+    ("meter", json.quote(product.meter.name)),
+    ("used", "{product.used}"),
+    ("free", "{product.free}"),
+    ("billable", "{product.billable}"),
+    ("tiers", json_list(product.tiers.map(tier => json_tier(tier)))),
+    ("amount", json_money(product.amount)),
+  ])
+}
+
+fn json_credit_line(line: CreditLine) -> Text {
+  json_object([
+    ("credit", json_credit(line.credit)),
+    ("paid", json_object(line.paid.map((product, amount) => (product, some(json_money(amount)))))),
+    ("spent", json_money(line.spent)),
+    ("remaining", json_money(line.remaining)),
+  ])
+}
+
+// The claim on `invoice_json` would still hold if a field were renamed, but its readers would
+// break.
+test "the JSON has every figure on a generated invoice, under its own name" {
+  invoice = Month(each(0..sample_size)).invoice() catch AmountTooLarge(_) { return }
+  expect json.parse(invoice_json(invoice)).root().json() == json_object([
+    ("month", json.quote("{invoice.month}")),
+    ("products", json_list(invoice.products.map(product => json_product(product)))),
+    ("subtotal", json_money(invoice.subtotal)),
+    ("credits", json_list(invoice.credits.map(line => json_credit_line(line)))),
+    ("credit_spent", json_money(invoice.credit_spent)),
+    ("commitment", json_money(invoice.commitment)),
+    ("shortfall", json_money(invoice.shortfall)),
+    ("amount_due", json_money(invoice.amount_due)),
+  ])
 }
