@@ -1,5 +1,7 @@
 // These tests run the real main on a simulated machine.
 import server/scenarios { CommandResult, run_command, write_file }
+import ./month_files { MonthFiles }
+import ./months { Month, sample_size }
 
 const plan: [u8] = embed "../example/plan.json"
 const opening: [u8] = embed "../example/credits.json"
@@ -86,5 +88,31 @@ test "damaged input gets an invoice or a refusal" (which: FileIndex, position: u
     write_file(name, damaged)
     outcome = run_command(example)
     expect outcome.exit_code == if outcome.stdout.is_empty() { 1 } else { 0 }
+  })
+}
+
+// The library gets the month as values, and the command gets it as files.
+test "the command prints the library's invoice for a generated month" with scenarios {
+  seed = each(0..sample_size)
+  month = Month(seed)
+  files = MonthFiles(month, seed)
+  (as_text, as_json) = {
+    invoice = month.invoice()
+    (
+      CommandResult { stdout: printing.invoice_text(invoice) },
+      CommandResult { stdout: printing.invoice_json(invoice) },
+    )
+  } catch AmountTooLarge(_) {
+    refusal = failure(1, "an amount is too large to bill")
+    (refusal, refusal)
+  }
+
+  scenarios.run(main, autostart: false, () => {
+    write_file("plan.json", files.plan)
+    write_file("credits.json", files.credits)
+    write_file("readings.csv", files.readings)
+    options = "--month {month.period} --credits credits.json"
+    expect run_command("plan.json readings.csv {options}") == as_text
+    expect run_command("plan.json - {options} --json", input: files.readings) == as_json
   })
 }
