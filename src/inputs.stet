@@ -27,6 +27,7 @@ pub fn ReadingsFile.new(take usage: Usage) -> ReadingsFile {
   ReadingsFile { rows, usage }
 }
 
+// Pass the line with its ending. Without one, a line break inside quotes is read as LF.
 pub fn ReadingsFile.add_line(edit self, line: [u8]) {
   step = @rows.add_line(line)
   @handle(step)

@@ -4,6 +4,7 @@ must only panic explicitly
 import cli
 import io
 import json
+import streams
 import system
 import time
 import ./amounts { AmountTooLarge }
@@ -29,6 +30,16 @@ Options is cli.Cli {
 // Input that was read, but can't be billed.
 data Refused { message: Text }
 
+// Each line keeps its ending, which is part of a name if it's inside quotes.
+fn add_lines(edit file: ReadingsFile, take source: io.Reader) {
+  var lines = streams.LineReader.new(system.no_limit)
+  {
+    while lines.next(() => source.next()) { file.add_line(lines.line_with_ending()) }
+  } catch streams.LineTooLong(_) {
+    panic("a line has no limit")
+  }
+}
+
 fn read_usage(options: Options) -> Usage {
   plan = inputs.parse_plan(io.read(options.plan.path())) catch json.Error(e) {
     fail Refused { message: "{options.plan.text()}: {e}" }
@@ -36,7 +47,7 @@ fn read_usage(options: Options) -> Usage {
 
   var file = ReadingsFile(Usage(plan, options.month))
   {
-    io.reader_or_stdin(options.readings.path()).each_line(line => file.add_line(line))
+    add_lines(edit file, io.reader_or_stdin(options.readings.path()))
     file.finish()
   } catch BadLine(e) {
     fail Refused { message: "{options.readings.text()}: {e}" }

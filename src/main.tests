@@ -46,6 +46,14 @@ test "readings can come from standard input, with a byte-order mark and CR LF" w
   })
 }
 
+test "users whose ids differ only in a line ending are counted separately" with scenarios {
+  with_example(() => {
+    input =
+      "date,product,quantity,user\n2027-01-01,seats,1,\"a\nb\"\n2027-01-01,seats,1,\"a\r\nb\"\n"
+    expect run_command("{from_stdin} --json", input: input).stdout.contains(`"used": 2,`)
+  })
+}
+
 test "input that can't be billed exits with 1, and prints no invoice" with scenarios {
   with_example(() => {
     expect run_command("plan.json readings.csv --month 2027-02") == failure(

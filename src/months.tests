@@ -78,6 +78,7 @@ const names: List<Name> = [
   "座席",
   "two\nlines",
   "two\tlines",
+  "two\r\nlines",
 ]
 
 // `digits` is the most that one of this month's numbers can have.
