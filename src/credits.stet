@@ -69,6 +69,17 @@ fn Credit.spend(self, edit unpaid: ByProduct, month: time.YearMonth) -> CreditLi
     if result.remaining > 0 and @is_eligible(product, month) { cents_for(unpaid, product) == 0 }
   }
 
+  spec products = (old unpaid).keys()
+  claim every i in 0..products.size {
+    every j in 0..i {
+      if cents_for(result.paid, products[i]) > 0 and @is_eligible(products[j], month) {
+        cents_for(unpaid, products[j]) == 0
+      }
+    }
+  }
+
+  claim unpaid.keys() == (old unpaid).keys()
+
   var paid = ByProduct(), remaining = @balance
   for product, edit owed in unpaid {
     amount = min(owed, remaining)
@@ -89,10 +100,43 @@ pub fn spend(credits: [Credit], charges: ByProduct, month: time.YearMonth) -> Li
   claim never_overpays(result, charges)
   claim spends_soonest_first(result, month)
   claim leaves_nothing_payable(result, charges, month)
+  claim is_in_order(result.map(line => line.credit), credits)
+  claim takes_turns(result, month)
+  claim pays_in_order(result, charges, month)
   claim result.sum(line => line.spent.units) <= charges.values().sum(amount => amount.units)
 
   var lines = List<CreditLine>(), unpaid = copy charges
-  for credit in credits.sorted_by(credit => credit.priority()) {
+  queue = credits.sorted_by(credit => credit.priority())
+  for index, credit in queue {
+    invariant lines.size == index and every i, line in lines { line.credit == queue[i] }
+    invariant unpaid.keys() == charges.keys()
+    invariant every product: Text {
+      cents_paid(lines, product) + cents_for(unpaid, product) == cents_for(charges, product)
+    }
+
+    invariant lines.sum(line => line.spent.units) + unpaid.values().sum(amount => amount.units)
+      == charges.values().sum(amount => amount.units)
+    invariant pays_only_eligible(lines, month)
+    invariant every line in lines {
+      every product: Text {
+        if line.remaining > 0 and line.credit.is_eligible(product, month) {
+          cents_for(unpaid, product) == 0
+        }
+      }
+    }
+
+    invariant takes_turns(lines, month)
+    invariant every line in lines {
+      every i in 0..charges.size {
+        every j in 0..i {
+          if cents_for(line.paid, charges.keys()[i]) > 0
+              and line.credit.is_eligible(charges.keys()[j], month) {
+            cents_for(unpaid, charges.keys()[j]) == 0
+          }
+        }
+      }
+    }
+
     lines.push(credit.spend(edit unpaid, month))
   }
 
@@ -154,6 +198,54 @@ pub spec fn leaves_nothing_payable(
       if line.remaining > 0 and line.credit.is_eligible(product, month) {
         cents_paid(lines, product) == cents_for(charges, product)
       }
+    }
+  }
+}
+
+// A credit pays for a product only if each earlier one that it's eligible for is paid in full.
+pub spec fn pays_in_order(lines: [CreditLine], charges: ByProduct, month: time.YearMonth) -> Bool {
+  products = charges.keys()
+  every line in lines {
+    every i in 0..products.size {
+      every j in 0..i {
+        if cents_for(line.paid, products[i]) > 0 and line.credit.is_eligible(products[j], month) {
+          cents_paid(lines, products[j]) == cents_for(charges, products[j])
+        }
+      }
+    }
+  }
+}
+
+// A credit pays for nothing that one on an earlier line, which isn't used up, could have paid for.
+pub spec fn takes_turns(lines: [CreditLine], month: time.YearMonth) -> Bool {
+  every i in 0..lines.size {
+    every j in 0..i {
+      every product: Text {
+        if lines[j].remaining > 0 and lines[j].credit.is_eligible(product, month) {
+          cents_for(lines[i].paid, product) == 0
+        }
+      }
+    }
+  }
+}
+
+pub spec fn Credit.is_narrower_than(self, other: Credit) -> Bool {
+  @covers is :only(names)
+    and if other.covers is :only(others) { Set.of(names).size < Set.of(others).size }
+}
+
+pub spec fn Credit.goes_before(self, other: Credit) -> Bool {
+  @expires_before(other) or (@expires == other.expires and @is_narrower_than(other))
+}
+
+// Credits go by their expiry, then by how many products they name, and then as they were listed.
+pub spec fn is_in_order(queue: [Credit], listed: [Credit]) -> Bool {
+  every i in 0..queue.size {
+    every j in 0..i {
+      not queue[i].goes_before(queue[j])
+        and (queue[j].goes_before(queue[i]) or any b in 0..listed.size {
+          any a in 0..b { listed[a] == queue[j] and listed[b] == queue[i] }
+        })
     }
   }
 }

@@ -63,6 +63,25 @@ pub fn rate(usage: Usage, opening: Credits) -> Invoice {
   claim if succeeds { credits.pays_only_eligible(result.credits, usage.month) }
   claim if succeeds { credits.spends_soonest_first(result.credits, usage.month) }
 
+  // The credits are spent one after another, and each pays for products in the plan's order.
+  claim if succeeds {
+    credits.is_in_order(result.credits.map(line => line.credit), opening)
+  }
+
+  claim if succeeds { credits.takes_turns(result.credits, usage.month) }
+  claim if succeeds {
+    every line in result.credits {
+      every i, later in result.products {
+        every earlier in result.products[..i] {
+          if credits.cents_for(line.paid, later.name) > 0
+              and line.credit.is_eligible(earlier.name, usage.month) {
+            credits.cents_paid(result.credits, earlier.name) == earlier.amount.units
+          }
+        }
+      }
+    }
+  }
+
   // No credit is spent on something that isn't on the invoice.
   claim if succeeds {
     every name: Text {
@@ -98,6 +117,8 @@ pub fn rate(usage: Usage, opening: Credits) -> Invoice {
 
     invariant subtotal.units
       == usage.plan.products[..index].sum(done => product_cents(done, usage.count_for(done)))
+    invariant charges.size == products.size
+      and every i, done in products { charges.keys()[i] == done.name }
     invariant every done in products { charges.get(done.name) == done.amount }
     invariant subtotal.units == charges.values().sum(amount => amount.units)
 
