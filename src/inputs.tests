@@ -15,6 +15,18 @@ test "a plan is read with its exact prices" {
   expect plan.products[2].pricing == :block(Block { size: 1000, price: 12.50 })
 }
 
+test "the largest count, amount and price are read exactly" {
+  plan = parse_plan(
+    plan_json
+      .replace("500.00", "92233720368547758.07")
+      .replace(`"free_units": 500`, `"free_units": 9223372036854775807`)
+      .replace("12.50", "922337203.6854775807")
+  )
+  expect plan.commitment.units == Int.max_value()
+  expect plan.products[2].free_units == Int.max_value()
+  expect plan.products[2].pricing is :block(block) and block.price.units == Int.max_value()
+}
+
 test "a bad plan is refused, and the error says where" {
   (good, bad, path) = each(
     ("500.00", "-1", "commitment"),
@@ -27,6 +39,10 @@ test "a bad plan is refused, and the error says where" {
     ("0.0075", "-0.0075", "products[0].pricing.graduated[1].unit_price"),
     ("0.0075", "0.00000000001", "products[0].pricing.graduated[1].unit_price"),
     (`"size": 1000`, `"size": 0`, "products[2].pricing.block.size"),
+    (`"free_units": 500`, `"free_units": -1`, "products[2].free_units"),
+    (`"free_units": 500`, `"free_units": 9223372036854775808`, "products[2].free_units"),
+    ("500.00", "92233720368547758.08", "commitment"),
+    ("12.50", "922337203.6854775808", "products[2].pricing.block.price"),
   )
   _ = parse_plan(plan_json.replace(good, bad)) catch e {
     expect e.path == path
@@ -51,6 +67,8 @@ test "credits are read with what they cover and when they expire" {
 test "bad credits are refused" {
   (good, bad) = each(
     ("40.00", "-40.00"),
+    ("40.00", "40.001"),
+    ("40.00", `40.00, "balance": 400.00`),
     ("trial", "launch"),
     ("2027-03-31", "2027-02-30"),
     ("expires", "expiry"),
@@ -84,16 +102,29 @@ test "a file needs its header, even with no readings" {
   expect used(each("", "2027-01-02,messages,7\n")) fails BadLine { line: 1, .. }
 }
 
+test "a header can't lack a column or have one twice" {
+  names =
+    each("product,quantity", "date,quantity", "date,product", "date,product,quantity,quantity")
+  expect used(names) fails BadLine { line: 1, .. }
+}
+
+test "a row that's repeated counts twice" {
+  expect used(header + "2027-01-02,messages,7,\n".repeat(2)) == [14, 0, 0]
+}
+
 test "a bad row is refused with its line number" {
   row = each(
     "2027-01-02,messages,-1,",
     "2027-01-02,messages,1.5,",
     "2027-01-02,messages,,",
+    "2027-01-02,messages,9,000,",
+    "2027-01-02,requests,9223372036854775808,",
     "2027-01-02,messages,9223372036854775807,",
     "2027-01-32,messages,1,",
     "2027-02-01,messages,1,",
     "2027-01-02,faxes,1,",
     "2027-01-02,seats,1,",
+    "2027-01-02,seats,1, ",
     "2027-01-02,messages",
     "2027-01-02,seats,1,\"ann",
   )

@@ -54,6 +54,13 @@ test "users whose ids differ only in a line ending are counted separately" with 
   })
 }
 
+test "a row may be longer than the CSV reader's usual limit of 1 MiB" with scenarios {
+  with_example(() => {
+    input = "date,product,quantity,note\n2027-01-01,messages,7,{"x".repeat(1 << 20)}\n"
+    expect run_command("{from_stdin} --json", input: input).stdout.contains(`"used": 7,`)
+  })
+}
+
 test "input that can't be billed exits with 1, and prints no invoice" with scenarios {
   with_example(() => {
     expect run_command("plan.json readings.csv --month 2027-02") == failure(
@@ -122,5 +129,27 @@ test "the command prints the library's invoice for a generated month" with scena
     options = "--month {month.period} --credits credits.json"
     expect run_command("plan.json readings.csv {options}") == as_text
     expect run_command("plan.json - {options} --json", input: files.readings) == as_json
+  })
+}
+
+// To skip it would leave a reading unbilled, and to keep it would bill one that isn't this month's.
+test "one stray reading anywhere in a generated month refuses the whole month" with scenarios {
+  seed = each(0..sample_size)
+  var month = Month(seed)
+  var stray = copy (month.readings.first() else return)
+  if seed % 5 == 0 {
+    stray.product = "{stray.product}?"
+  } else {
+    stray.date = stray.date.plus_months([-12, -1, 1, 12][seed % 4]) else return
+  }
+
+  month.readings.insert(seed % (month.readings.size + 1), stray)
+  files = MonthFiles(month, seed)
+  reason = if seed % 5 == 0 { "has no such product" } else { "isn't in the month" }
+
+  scenarios.run(main, autostart: false, () => {
+    write_file("plan.json", files.plan)
+    outcome = run_command("plan.json - --month {month.period}", input: files.readings)
+    expect outcome.exit_code == 1 and outcome.stdout == "" and outcome.stderr.contains(reason)
   })
 }
