@@ -83,6 +83,8 @@ test "input that can't be billed exits with 1, and prints no invoice" with scena
 test "a missing file or a wrong option exits with 2" with scenarios {
   with_example(() => {
     expect run_command("plan.json x --month 2027-01") == failure(2, "x: no such file or folder")
+    expect run_command("plan.json readings.csv --month 2027-01 --credits x")
+      == failure(2, "x: no such file or folder")
     expect run_command("plan.json readings.csv").exit_code == 2
     expect run_command("plan.json readings.csv --month 2027-13").exit_code == 2
   })
