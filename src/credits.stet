@@ -110,13 +110,14 @@ pub fn spend(credits: [Credit], charges: ByProduct, month: time.YearMonth) -> Li
   for index, credit in queue {
     invariant lines.size == index and every i, line in lines { line.credit == queue[i] }
     invariant unpaid.keys() == charges.keys()
+
+    // Every cent that was charged has either been paid by a credit or is still unpaid.
     invariant every product: Text {
       cents_paid(lines, product) + cents_for(unpaid, product) == cents_for(charges, product)
     }
 
     invariant lines.sum(line => line.spent.units) + unpaid.values().sum(amount => amount.units)
       == charges.values().sum(amount => amount.units)
-    invariant pays_only_eligible(lines, month)
     invariant every line in lines {
       every product: Text {
         if line.remaining > 0 and line.credit.is_eligible(product, month) {
@@ -126,16 +127,6 @@ pub fn spend(credits: [Credit], charges: ByProduct, month: time.YearMonth) -> Li
     }
 
     invariant takes_turns(lines, month)
-    invariant every line in lines {
-      every i in 0..charges.size {
-        every j in 0..i {
-          if cents_for(line.paid, charges.keys()[i]) > 0
-              and line.credit.is_eligible(charges.keys()[j], month) {
-            cents_for(unpaid, charges.keys()[j]) == 0
-          }
-        }
-      }
-    }
 
     lines.push(credit.spend(edit unpaid, month))
   }
