@@ -29,6 +29,8 @@
 6. The invoice adds up to the cent. No charge is paid twice, and what's due is never negative.
 7. A shortfall brings my spending up to what I promised and no further, and never cancels what a
    credit saved me.
+8. A valid month always gets an invoice, unless its charges are over 2^63 - 1 cents.
+9. The text and the JSON that I read have the same figures as the invoice.
 
 ## Other rules
 
@@ -40,7 +42,8 @@
 - Every row of the readings counts, so a row that's repeated is added twice by a `sum` meter.
 - One bad reading refuses the whole month. So does a readings file with no header, but a header
   alone is a month with no usage.
-- Dates have no time zone. Names and user ids are compared exactly, with their case and spaces.
+- Dates have no time zone. Names and user ids are compared exactly, with their case, spaces and
+  line endings.
 - An unknown field in the plan or the credits is refused.
 - Of credits that expire on the same day, the one that names fewer products is spent first, and then
   the one that's listed first. Credits that never expire go last, in the same order.

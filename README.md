@@ -110,10 +110,17 @@ test "150 messages, less a credit" {
 
 ## What's proved
 
-For every invoice that `invoices.rate` returns:
+The library refuses nothing that it could bill:
 
-- Each meter counts the sum, peak or distinct users of its own product's readings. A reading from
-  another month, or for a product that isn't in the plan, is refused.
+- `Usage.record` accepts a reading exactly if it's from the month, is for a product in the plan, has
+  a user where the meter counts users, and keeps a sum within 2^63 - 1. One that's refused changes
+  nothing.
+- `invoices.rate` returns an invoice exactly if the month's charges come to at most 2^63 - 1 cents.
+  No credit or commitment can make it fail.
+
+For every invoice that it returns:
+
+- Each meter counts the sum, peak or distinct users of its own product's accepted readings.
 - What's billable is what was counted, less the free allowance.
 - Every tier is shown, and every billable unit lands in exactly one: its own slice's for graduated
   prices, and the tier reached for volume prices. A block price charges for the fewest blocks that
@@ -122,20 +129,34 @@ For every invoice that `invoices.rate` returns:
   after it has expired.
 - A credit pays for nothing that one which expires sooner, and has something left, could have paid
   for. No product is left unpaid while an eligible credit has something left, or is paid for twice.
+- Of credits that expire on the same day, or never, the one that names fewer products is spent
+  first, and then the one that's listed first. Each pays for products in the plan's order.
 - Every credit appears once, and its opening balance equals what's spent plus what remains.
 - The totals are the sums of their lines. What's due is never negative, and together with the
   credit that's spent, it equals the charges or the commitment, whichever is more.
+- The JSON from `printing.invoice_json` stands for that invoice, with nothing left out or rounded.
 
 It's also proved that no sum or index in this project's code overflows or goes out of range.
 
+The proofs start from a plan, readings and credits that are already values, and end at the invoice
+and its JSON. They show that the choices in NOTES.md are followed, and not that they're the right
+ones. They say nothing about time or memory.
+
 ## What's only tested
 
-- That valid input gets an invoice, unless an amount is too large.
-- Which product a credit pays for first, and the order of credits that expire on the same day.
-  Generated months are compared with a model that prices one unit and pays one cent at a time.
-- Reading the files, printing the text and the JSON, and the exit codes.
-- Size: a test rates three million readings, a million users, 1,000 products and 2,000 credits.
-  The readings are streamed, so memory grows with the distinct users and not with the file.
+- **Reading the files, and that the command hands them to the library and prints its answer.** 200
+  generated months are written as the three files, and the command has to print the library's
+  invoice, as text and as JSON. They have numbers of up to 19 digits, years from 0 to 9999, names
+  that need escaping and several styles of CSV. One stray reading has to refuse the whole month.
+- **The printed text, and the JSON's field names.** For the same months, each line and each field is
+  set beside the invoice. The spacing of the columns is only checked on two examples.
+- **Bad files, the error messages and the exit codes,** on examples and on damaged copies of them.
+- **Size.** A test rates three million readings, a million users, 1,000 products and 2,000 credits.
+  The readings are streamed, so memory grows with the distinct users and not with the file. No test
+  measures that.
+
+As a check on the claims themselves, small generated months are also compared with a model that
+prices one unit and pays one cent at a time.
 
 ## What's checked at run time
 
