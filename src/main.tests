@@ -90,6 +90,15 @@ test "a missing file or a wrong option exits with 2" with scenarios {
   })
 }
 
+test "a second file of credits, or a second month, doesn't replace the first" with scenarios {
+  (option, value) = each(("--credits", "none.json"), ("--month", "2027-02"))
+  with_example(() => {
+    write_file("none.json", "[]")
+    expect run_command("{example} {option} {value}")
+      == failure(2, "{option} was given twice (see --help)")
+  })
+}
+
 type FileIndex = Int where 0 <= it < 3
 
 // Changes one byte of one of the example's files, or cuts the file there.
