@@ -44,6 +44,7 @@
   alone is a month with no usage.
 - Dates have no time zone. Names and user ids are compared exactly, with their case, spaces and
   line endings.
+- An option that's given twice is refused, so all the credits have to be in one file.
 - An unknown field in the plan or the credits is refused.
 - Of credits that expire on the same day, the one that names fewer products is spent first, and then
   the one that's listed first. Credits that never expire go last, in the same order.

@@ -73,7 +73,8 @@ fn report(exit_code: u8, message: Str) -> u8 {
 }
 
 fn main() -> u8 {
-  options = cli.read<Options>("invoice") catch e { return cli.report(e) }
+  // Otherwise a second --credits would silently replace the first.
+  options = cli.read<Options>("invoice", reject_repeats: true) catch e { return cli.report(e) }
   text = invoice_text(options) catch e {
     return match e {
       Refused(refused) => report(1, refused.message)
