@@ -91,6 +91,10 @@ test "columns are found by name, and the user's can be left out" {
   expect used("note,quantity,product,date\nhi,7,messages,2027-01-02\n") == [7, 0, 0]
 }
 
+test "columns that aren't read may share a name" {
+  expect used("id,date,product,id,quantity\n1,2027-01-02,messages,2,7\n") == [7, 0, 0]
+}
+
 test "a quoted cell may hold a comma or a line break" {
   expect used(
     "{header}2027-01-02,seats,1,\"a,b\"\n2027-01-02,seats,1,\"a\nb\"\n2027-01-02,seats,1,ab"
