@@ -112,6 +112,33 @@ test "a header can't lack a column or have one twice" {
   expect used(names) fails BadLine { line: 1, .. }
 }
 
+// The first four are read. The others' cells would change the count if they were read.
+table Column | heading: Str | cell: Str {
+  date       | "date"       | "2027-01-02"
+  product    | "product"    | "messages"
+  quantity   | "quantity"   | "7"
+  user       | "user"       | "ann"
+  id         | "id"         | "8"
+  capital    | "Quantity"   | "9"
+  unnamed    | ""           | "10"
+}
+
+test "a header is refused only if it lacks or repeats a column that's read" (
+  before: List<Column>,
+  after: List<Column>,
+  left_out: Column?,
+) {
+  columns = (before + [:date, :product, :quantity] + after).filter(column => column != left_out)
+  counts = Column.all.map(wanted => columns.count(column => column == wanted))
+  names = columns.map(column => column.heading).join(",")
+  text = "{names}\n{columns.map(column => column.cell).join(",")}\n"
+  if counts[..3] == [1, 1, 1] and counts[3] <= 1 {
+    expect used(text) == [7, 0, 0]
+  } else {
+    expect used(text) fails BadLine { .. }
+  }
+}
+
 test "a row that's repeated counts twice" {
   expect used(header + "2027-01-02,messages,7,\n".repeat(2)) == [14, 0, 0]
 }
