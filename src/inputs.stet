@@ -22,15 +22,21 @@ pub BadLine is Shown {
 pub type ReadingsFile { rows: csv.LineReader, usage: Usage }
 
 pub fn ReadingsFile.new(take usage: Usage) -> ReadingsFile {
-  var rows = csv.named_line_reader(',')
-  rows.max_row_bytes = system.no_limit
+  // Columns that are ignored may share a name. `check_header` sees that the others don't.
+  rows = csv.named_line_reader_with(csv.Options {
+    header_rules: csv.HeaderRules { duplicate_names: :first },
+    max_row_bytes: system.no_limit,
+  })
+
   ReadingsFile { rows, usage }
 }
 
 // Pass the line with its ending. Without one, a line break inside quotes is read as LF.
 pub fn ReadingsFile.add_line(edit self, line: [u8]) {
+  had_header = not @rows.names.is_empty()
   step = @rows.add_line(line)
   @handle(step)
+  if not had_header and not @rows.names.is_empty() { @check_header() }
 }
 
 // Returns the usage with every reading recorded.
@@ -39,13 +45,23 @@ pub fn ReadingsFile.finish(take self) -> Usage {
   @handle(step)
 
   // A month with no readings still has a header, so that a failed export isn't billed as no usage.
-  for column in ["date", "product", "quantity"] {
-    if not @rows.names.any(name => name == column) {
+  @check_header()
+  take @usage
+}
+
+const optional_columns: [Str] = ["user"]
+
+fn ReadingsFile.check_header(self) {
+  for column in csv.column_names<Reading>() {
+    count = @rows.names.count(name => name == column)
+    if count > 1 {
+      fail BadLine { line: 1, reason: "two columns are named {column}" }
+    }
+
+    if count == 0 and not optional_columns.has(column) {
       fail BadLine { line: 1, reason: "expected a header with the column {column}" }
     }
   }
-
-  take @usage
 }
 
 fn ReadingsFile.handle(edit self, step: csv.LineResult) {
@@ -53,7 +69,9 @@ fn ReadingsFile.handle(edit self, step: csv.LineResult) {
     :need_input => {}
     :invalid(kind) => fail BadLine { line: @rows.error_line(), reason: "{kind.message()}" }
     :row => {
-      reading = @rows.decode<Reading>(csv.RecordOptions { allow_missing: ["user"] }) catch e {
+      reading = @rows.decode<Reading>(csv.RecordOptions {
+        allow_missing: optional_columns,
+      }) catch e {
         fail BadLine { line: @rows.line, reason: "{e.column}: {e.message}" }
       }
 

@@ -135,7 +135,7 @@ test "a header is refused only if it lacks or repeats a column that's read" (
   if counts[..3] == [1, 1, 1] and counts[3] <= 1 {
     expect used(text) == [7, 0, 0]
   } else {
-    expect used(text) fails BadLine { .. }
+    expect used(text) fails BadLine { line: 1, .. }
   }
 }
 
