@@ -1,0 +1,40 @@
+#!/usr/bin/env python3
+"""Checks that the built program's time grows in step with the lists that it's given."""
+import json
+import os
+import subprocess
+
+# At this size, one pass takes about a second, and a pass for each item takes minutes.
+MANY, SECONDS_ALLOWED = 300_000, 30
+NAMES = [f"name{n:06}" for n in range(MANY)]
+
+
+def product(name):
+    return {"name": name, "meter": "sum", "pricing": {"block": {"size": 1, "price": 1}}}
+
+
+def credit(name, balance=1, covers="all_products"):
+    return {"id": name, "balance": balance, "covers": covers}
+
+
+def amount_due(products, credits=(), quantity=1):
+    """Rates a month in which each product has one reading."""
+    with open("plan.json", "w") as file:
+        json.dump({"products": products}, file)
+    with open("credits.json", "w") as file:
+        json.dump(credits, file)
+
+    rows = "".join(f"2027-01-15,{each['name']},{quantity}\n" for each in products)
+    output = subprocess.run(
+        [os.environ["PROGRAM"], *"plan.json - --month 2027-01 --credits credits.json".split()],
+        input="date,product,quantity\n" + rows,
+        stdout=subprocess.PIPE,
+        text=True,
+        check=True,
+        timeout=SECONDS_ALLOWED,
+    )
+    return output.stdout.split("Amount due")[1].split()[0]
+
+
+# Many credits.
+assert amount_due([product("a")], [credit(name) for name in NAMES], MANY + 5) == "5.00"
