@@ -38,3 +38,15 @@ def amount_due(products, credits=(), quantity=1):
 
 # Many credits.
 assert amount_due([product("a")], [credit(name) for name in NAMES], MANY + 5) == "5.00"
+
+# Many products.
+products = [product(name) for name in NAMES]
+assert amount_due(products) == "300,000.00"
+
+# A credit that names all of those products but one.
+assert amount_due(products, [credit("a", MANY, {"only": NAMES[1:]})]) == "1.00"
+
+# Many tiers.
+tiers = [{"up_to": n, "unit_price": 1} for n in range(1, MANY)] + [{"unit_price": 2}]
+assert amount_due([{**product("a"), "pricing": {"graduated": tiers}}], [], MANY) == "300,001.00"
+assert amount_due([{**product("a"), "pricing": {"volume": tiers}}], [], MANY) == "600,000.00"
