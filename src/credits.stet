@@ -12,9 +12,7 @@ pub data Credit { id: Name, balance: Money, covers: Coverage, expires: time.Date
 pub Credit is Json
 
 pub type Credits = List<Credit>
-  where every i in 0..it.size {
-    every j in 0..i { it[i].id != it[j].id }
-  }, "must all have different ids"
+  where Set.of(it.map(credit => credit.id)).size == it.size, "must all have different ids"
 
 // An amount for each product, in the plan's order.
 pub type ByProduct = Map<Text, Money>
@@ -36,12 +34,16 @@ pub fn Credit.is_expired(self, month: time.YearMonth) -> Bool {
   @expires is some(last_day) and last_day.year_month() < month
 }
 
-fn Credit.can_pay(self, product: Str, month: time.YearMonth) -> Bool {
-  claim result == @is_eligible(product, month)
+// The products that the credit is limited to in this month, or none if it can pay for any.
+fn Credit.limited_to(self, month: time.YearMonth) -> Set<Text>? {
+  claim every product: Text {
+    @is_eligible(product, month) == if result is some(names) { names.has(product) } else { true }
+  }
 
-  not @is_expired(month) and match @covers {
-    :all_products => true
-    :only(names) => names.any(name => name == product)
+  if @is_expired(month) { return Set() }
+  match @covers {
+    :all_products => none
+    :only(names) => Set.of(names)
   }
 }
 
@@ -80,10 +82,11 @@ fn Credit.spend(self, edit unpaid: ByProduct, month: time.YearMonth) -> CreditLi
 
   claim unpaid.keys() == (old unpaid).keys()
 
+  limit = @limited_to(month)
   var paid = ByProduct(), remaining = @balance
   for product, edit owed in unpaid {
     amount = min(owed, remaining)
-    if amount > 0 and @can_pay(product, month) {
+    if amount > 0 and (limit?.has(product) else true) {
       paid[product] = amount
       owed -= amount
       remaining -= amount

@@ -54,8 +54,10 @@ fn read_usage(options: Options) -> Usage {
   }
 }
 
+const no_credits: Credits = []
+
 fn read_credits(named: cli.File?) -> Credits {
-  file = named else return []
+  file = named else return no_credits
   inputs.parse_credits(io.read(file.path())) catch json.Error(e) {
     fail Refused { message: "{file.text()}: {e}" }
   }

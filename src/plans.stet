@@ -8,9 +8,7 @@ import ./pricing { Pricing }
 pub data Product { name: Name, meter: Meter, free_units: Quantity = 0, pricing: Pricing }
 
 pub type Products = List<Product>
-  where every i in 0..it.size {
-    every j in 0..i { it[i].name != it[j].name }
-  }, "must all have different names"
+  where Set.of(it.map(product => product.name)).size == it.size, "must all have different names"
 
 // The commitment is the least that the customer has promised to spend in a month.
 pub data Plan { products: Products, commitment: Money = 0 }

@@ -20,9 +20,9 @@ def credit(name, balance=1, covers="all_products"):
 def amount_due(products, credits=(), quantity=1):
     """Rates a month in which each product has one reading."""
     with open("plan.json", "w") as file:
-        json.dump({"products": products}, file)
+        file.write(json.dumps({"products": products}))
     with open("credits.json", "w") as file:
-        json.dump(credits, file)
+        file.write(json.dumps(credits))
 
     rows = "".join(f"2027-01-15,{each['name']},{quantity}\n" for each in products)
     output = subprocess.run(
