@@ -7,12 +7,12 @@ import json
 import streams
 import system
 import time
-import ./amounts { AmountTooLarge }
-import ./credits { Credits }
-import ./inputs { BadLine, ReadingsFile }
-import ./invoices
-import ./printing
-import ./usage { Usage }
+import invoices/amounts { AmountTooLarge }
+import invoices/credits { Credits }
+import invoices/inputs { BadLine, ReadingsFile }
+import invoices
+import invoices/printing
+import invoices/usage { Usage }
 
 // Rates one month of metered usage, and prints the invoice.
 data Options {
