@@ -5,9 +5,9 @@ and then applies restricted credits and a minimum commitment. A small command dr
 
 ## The command
 
-Build it with `stet build`, which writes tmp/main. Then:
+Build it with `stet build src/invoice/main.stet -o tmp/invoice`. Then:
 
-    tmp/main example/plan.json example/readings.csv --month 2027-01 --credits example/credits.json
+    tmp/invoice example/plan.json example/readings.csv --month 2027-01 --credits example/credits.json
 
 ```
 Invoice for 2027-01
@@ -75,17 +75,18 @@ that `expires` can pay for the month of that date, and no later month.
 
 ## The library
 
-Every module in src/ but main.stet is the library, and none of them reads or writes anything. Record
-the month's readings in a `Usage`, and pass it to `invoices.rate`:
+The modules at the top of this folder are the library, and none of them reads or writes anything.
+Add it to your project with `stet add FOLDER acme/invoices`, where any scope will do for `acme`.
+Then record the month's readings in a `Usage`, and pass it to `invoices.rate`:
 
 ```stet
 import time
-import ./credits { Credit }
-import ./invoices
-import ./meters { Reading }
-import ./plans { Plan, Product }
-import ./pricing { Tier }
-import ./usage { Usage }
+import acme/invoices/credits { Credit }
+import acme/invoices
+import acme/invoices/meters { Reading }
+import acme/invoices/plans { Plan, Product }
+import acme/invoices/pricing { Tier }
+import acme/invoices/usage { Usage }
 
 test "150 messages, less a credit" {
   messages = Product {

@@ -4,6 +4,10 @@ import json
 import os
 import subprocess
 
+# A library's scripts start in the project's folder, so write the files elsewhere.
+os.makedirs(os.environ["DATA"], exist_ok=True)
+os.chdir(os.environ["DATA"])
+
 # At this size, one pass takes about a second, and a pass for each item takes minutes.
 MANY, SECONDS_ALLOWED = 300_000, 30
 NAMES = [f"name{n:06}" for n in range(MANY)]

@@ -5,6 +5,10 @@ import os
 import subprocess
 from decimal import Decimal
 
+# A library's scripts start in the project's folder, so write the files elsewhere.
+os.makedirs(os.environ["DATA"], exist_ok=True)
+os.chdir(os.environ["DATA"])
+
 PRODUCTS, TIERS, CREDITS, READINGS_EACH, USERS = 1000, 100, 2000, 1000, 1_000_000
 
 # Tier n of each product is 10 units wide, and costs n cents a unit. The readings fill them all.

@@ -3,11 +3,8 @@
 set -eu
 
 project=$(cd "$(dirname "$0")/.." && pwd)
-scratch=$(mktemp -d)
-trap 'rm -rf "$scratch"' EXIT
-
-stet new "$scratch/user" tool empty
-cd "$scratch/user"
+stet new "$DATA/user" tool empty
+cd "$DATA/user"
 stet add "$project" acme/invoices
 
 sed -n '/^```stet$/,/^```$/p' "$project/README.md" | grep -v '^```' > src/example.tests

@@ -1,5 +1,5 @@
 #!/bin/sh
-# Tests the output and exit codes of the built program, $PROGRAM. It runs in an empty folder.
+# Tests the output and exit codes of the built program, $PROGRAM.
 set -eu
 
 # Runs a command, saves what it prints in the files out and err, and checks its exit code.
@@ -18,7 +18,9 @@ expect_text() {
   grep -qF -- "$2" "$1" || { echo "expected '$2' in $1, but got: $(cat "$1")"; exit 1; }
 }
 
-example=$(dirname "$0")/../example
+example=$(cd "$(dirname "$0")/../example" && pwd)
+mkdir -p "$DATA"
+cd "$DATA"
 
 expect_exit 0 "$PROGRAM" "$example/plan.json" "$example/readings.csv" --month 2027-01 \
   --credits "$example/credits.json"

@@ -1,13 +1,13 @@
 // These tests run the real main on a simulated machine.
 import server/scenarios { CommandResult, run_command, write_file }
 import ./month_files { MonthFiles }
-import ./months { Month, sample_size }
+import /months { Month, sample_size }
 
-const plan: [u8] = embed "../example/plan.json"
-const opening: [u8] = embed "../example/credits.json"
-const readings: [u8] = embed "../example/readings.csv"
-const invoice_txt: Str = embed "../example/invoice.txt"
-const invoice_json: Str = embed "../example/invoice.json"
+const plan: [u8] = embed "../../example/plan.json"
+const opening: [u8] = embed "../../example/credits.json"
+const readings: [u8] = embed "../../example/readings.csv"
+const invoice_txt: Str = embed "../../example/invoice.txt"
+const invoice_json: Str = embed "../../example/invoice.json"
 
 const header = "date,product,quantity\n"
 const example = "plan.json readings.csv --month 2027-01 --credits credits.json"

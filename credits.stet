@@ -1,4 +1,7 @@
 // Spends a customer's credits on one month's charges.
+pub module
+must only panic explicitly
+
 import json { Json }
 import time
 import ./amounts { Money }
@@ -96,8 +99,13 @@ fn Credit.spend(self, edit unpaid: ByProduct, month: time.YearMonth) -> CreditLi
   CreditLine { credit: self, paid, spent: @balance - remaining, remaining }
 }
 
-// Returns a line for each credit, in the order in which they were spent.
-pub fn spend(credits: [Credit], charges: ByProduct, month: time.YearMonth) -> List<CreditLine> {
+// Returns a line for each credit, in the order in which they were spent. Users go through
+// `invoices.rate`, whose `Credits` can't hold the same credit twice.
+internal fn spend(
+  credits: [Credit],
+  charges: ByProduct,
+  month: time.YearMonth,
+) -> List<CreditLine> {
   claim is_permutation(result.map(line => line.credit), credits)
   claim pays_only_eligible(result, month)
   claim never_overpays(result, charges)

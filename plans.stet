@@ -1,4 +1,7 @@
 // What a customer has signed up for.
+pub module
+must only panic explicitly
+
 import json { Json }
 import ./amounts { Money, Quantity }
 import ./meters { Meter, Name }

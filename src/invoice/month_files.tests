@@ -1,11 +1,11 @@
 // Writes a generated month as the three files that the command reads, in the ways that people do.
 import json
 import random { Rng }
-import ./amounts { Price }
-import ./meters { Reading }
-import ./months { json_credit, json_list, json_money, json_object, json_price, Month }
-import ./plans { Product }
-import ./pricing { Pricing, Tier }
+import invoices/amounts { Price }
+import invoices/meters { Reading }
+import invoices/plans { Product }
+import invoices/pricing { Pricing, Tier }
+import /months { json_credit, json_list, json_money, json_object, json_price, Month }
 
 pub data MonthFiles { plan: Text, credits: Text, readings: Text }
 

@@ -1,4 +1,7 @@
 // Lays an invoice out as plain text or as JSON.
+pub module
+must only panic explicitly
+
 import json
 import time
 import unicode

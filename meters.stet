@@ -1,4 +1,7 @@
 // Counts one product's readings as their sum, their peak or their distinct users.
+pub module
+must only panic explicitly
+
 import csv
 import time
 import ./amounts { Quantity }
@@ -33,7 +36,7 @@ pub fn Tally.new(meter: Meter) -> Tally {
   }
 }
 
-pub fn Tally.add(edit self, reading: Reading) {
+pub fn Tally.add(edit self, reading: Reading) fails TallyError {
   claim every meter: Meter, earlier: List<Reading> {
     if succeeds and (old self).counts(meter, earlier) { @counts(meter, earlier + [reading]) }
   }

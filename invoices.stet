@@ -1,4 +1,7 @@
 // Rates a month's usage: allowances first, then prices, then credits, and last the commitment.
+pub module
+must only panic explicitly
+
 import json { Json }
 import time
 import ./amounts { add, Money, Quantity }
@@ -46,7 +49,7 @@ pub type Invoice {
 pub Invoice is Json
 
 // `opening` is left as it is, so rating twice is harmless.
-pub fn rate(usage: Usage, opening: Credits) -> Invoice {
+pub fn rate(usage: Usage, opening: Credits) -> Invoice fails amounts.AmountTooLarge {
   // Every month gets an invoice, unless its charges come to more than a Money can hold.
   claim fails == (charges_in_cents(usage) > Int.max_value())
   claim if succeeds { result.subtotal.units == charges_in_cents(usage) }

@@ -1,4 +1,7 @@
 // Reads plans and credits from JSON, and readings from CSV.
+pub module
+must only panic explicitly
+
 import csv
 import json
 import system
@@ -8,9 +11,11 @@ import ./plans { Plan }
 import ./usage { Usage }
 
 // An unknown field is refused, since a misspelled allowance or expiry would change the bill.
-pub fn parse_plan(source: [u8]) -> Plan { json.decode_strict<Plan>(source) }
+pub fn parse_plan(source: [u8]) -> Plan fails json.Error { json.decode_strict<Plan>(source) }
 
-pub fn parse_credits(source: [u8]) -> Credits { json.decode_strict<Credits>(source) }
+pub fn parse_credits(source: [u8]) -> Credits fails json.Error {
+  json.decode_strict<Credits>(source)
+}
 
 pub data BadLine { line: Int, reason: Text }
 
@@ -32,7 +37,7 @@ pub fn ReadingsFile.new(take usage: Usage) -> ReadingsFile {
 }
 
 // Pass the line with its ending. Without one, a line break inside quotes is read as LF.
-pub fn ReadingsFile.add_line(edit self, line: [u8]) {
+pub fn ReadingsFile.add_line(edit self, line: [u8]) fails BadLine {
   had_header = not @rows.names.is_empty()
   step = @rows.add_line(line)
   @handle(step)
@@ -40,7 +45,7 @@ pub fn ReadingsFile.add_line(edit self, line: [u8]) {
 }
 
 // Returns the usage with every reading recorded.
-pub fn ReadingsFile.finish(take self) -> Usage {
+pub fn ReadingsFile.finish(take self) -> Usage fails BadLine {
   step = @rows.end()
   @handle(step)
 

@@ -1,4 +1,6 @@
 // The numbers that billing works with. All of them are exact, and none can be negative.
+pub module
+must only panic explicitly
 
 pub type Quantity = Int where it >= 0
 
@@ -27,7 +29,7 @@ pub spec fn cost_in_cents(count: Int, price: Price) -> Int {
 }
 
 // This is the only place where money is rounded.
-pub fn cost(count: Quantity, price: Price) -> Money {
+pub fn cost(count: Quantity, price: Price) -> Money fails AmountTooLarge {
   claim if succeeds { is_cost(result, count, price) }
   claim if succeeds { result.units == cost_in_cents(count, price) }
   claim fails == (cost_in_cents(count, price) > Int.max_value())
@@ -36,7 +38,7 @@ pub fn cost(count: Quantity, price: Price) -> Money {
   Cents.units(cents)
 }
 
-pub fn add(a: Money, b: Money) -> Money {
+pub fn add(a: Money, b: Money) -> Money fails AmountTooLarge {
   claim if succeeds { result == a + b }
   claim fails == (a.units + b.units > Int.max_value())
 

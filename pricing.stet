@@ -1,4 +1,7 @@
 // Turns a number of billable units into one priced line for each tier.
+pub module
+must only panic explicitly
+
 import ./amounts { cost, cost_in_cents, is_cost, Money, Price, Quantity }
 
 // A tier starts where the one before it ends, and includes unit number `up_to`.
@@ -38,7 +41,7 @@ pub data TierLine {
 pub data Blocks { count: Quantity, size: BlockSize }
 
 // Returns a line for every tier, including those that no unit landed in.
-pub fn Pricing.price(self, billable: Quantity) -> List<TierLine> {
+pub fn Pricing.price(self, billable: Quantity) -> List<TierLine> fails amounts.AmountTooLarge {
   claim if succeeds { @is_priced_as(billable, result) }
 
   // It only refuses a charge that's too large to hold.

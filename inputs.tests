@@ -2,8 +2,8 @@ import time
 import ./credits { Credit }
 import ./pricing { Block, Tier }
 
-const plan_json: [u8] = embed "../example/plan.json"
-const credits_json: [u8] = embed "../example/credits.json"
+const plan_json: [u8] = embed "example/plan.json"
+const credits_json: [u8] = embed "example/credits.json"
 
 test "a plan is read with its exact prices" {
   plan = parse_plan(plan_json)

@@ -2,6 +2,7 @@
 must only panic explicitly
 
 import cli
+import invoices
 import io
 import json
 import streams
@@ -10,7 +11,6 @@ import time
 import invoices/amounts { AmountTooLarge }
 import invoices/credits { Credits }
 import invoices/inputs { BadLine, ReadingsFile }
-import invoices
 import invoices/printing
 import invoices/usage { Usage }
 

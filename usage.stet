@@ -1,4 +1,7 @@
 // Collects one month's readings for the products of a plan.
+pub module
+must only panic explicitly
+
 import time
 import ./amounts { Quantity }
 import ./meters { Reading, Tally, TallyError }
@@ -46,7 +49,7 @@ pub fn Usage.new(take plan: Plan, month: time.YearMonth) -> Usage {
 }
 
 // Readings may come in any order. One that's refused changes nothing.
-pub fn Usage.record(edit self, reading: Reading) {
+pub fn Usage.record(edit self, reading: Reading) fails ReadingError {
   claim @recorded == if succeeds { old @recorded + [reading] } else { old @recorded }
   claim @plan == old @plan and @month == old @month
   claim (fails ReadingError.outside_month)
