@@ -51,6 +51,8 @@ pub Invoice is Json
 // `opening` is left as it is, so rating twice is harmless.
 pub fn rate(usage: Usage, opening: Credits) -> Invoice fails amounts.AmountTooLarge {
   // Every month gets an invoice, unless its charges come to more than a Money can hold.
+  claim never panics
+  claim terminates
   claim fails == (charges_in_cents(usage) > Int.max_value())
   claim if succeeds { result.subtotal.units == charges_in_cents(usage) }
 

@@ -41,6 +41,8 @@ pub type Usage {
   }
 
 pub fn Usage.new(take plan: Plan, month: time.YearMonth) -> Usage {
+  claim never panics
+  claim terminates
   claim result.plan == old plan and result.month == month and result.recorded.size == 0
 
   var tallies = Map<Text, Tally>()
@@ -59,6 +61,8 @@ pub fn Usage.record(edit self, reading: Reading) fails ReadingError {
   }
 
   // Every reading that can be billed is accepted.
+  claim never panics
+  claim terminates
   claim succeeds == (old self).can_bill(reading)
   claim if fails { identical(self, old self) }
 
