@@ -10,13 +10,22 @@
 2. **May a credit pay for the month in which it expires?** Here it may, for all of that month's
    charges, even if it expires on the 1st. Tiers price a month as a whole, so a charge has no day.
 3. **Which product does a credit pay for first?** Here, the first in the plan. That can change
-   what's due. If the credit that expires soonest covers messages and seats, and a later one covers
-   only messages, then listing messages first can leave seats unpaid while the later credit is
-   kept. No credit is lost that way, but nothing searches for the lowest bill.
+   what's due, and can cost the customer a credit. Say that messages come to 30 and seats to 50,
+   that a credit of 50 for both expires on the 15th, and that one of 30 for messages expires on the
+   31st. With messages listed first, the customer pays 30, and the second credit expires unused.
+   With seats first, they pay nothing. The same can happen to two credits that expire together, as
+   when the one for messages also names products that have left the plan, and so goes second. The
+   alternative is to search for the lowest bill that still spends the soonest credit first.
 4. **What is a block price?** Here it's a price for each started block of so many units, as in 5.00
    for each 1,000 requests. Some billing systems use the word for a flat price for a range.
 5. **Do free units count toward reaching a tier?** Here they don't. They come off first, and the
    tiers count from the first billable unit.
+6. **May a credit for all products pay for a shortfall?** Here no credit does. With charges of 80, a
+   commitment of 100 and a credit of 500, the customer pays 20, even if the other 420 then expires.
+7. **Should a readings file have to end with a line break?** Here it needn't, as CSV allows. So a
+   file that's cut off inside its last quantity, from 15500 to 155, is billed as it stands. Asking
+   for the line break would catch that, but would refuse some good files, and would still miss a
+   cut between rows.
 
 ## Rules that must always hold
 
@@ -42,13 +51,16 @@
 - Every row of the readings counts, so a row that's repeated is added twice by a `sum` meter.
 - One bad reading refuses the whole month. So does a readings file with no header, but a header
   alone is a month with no usage.
+- The readings have to be UTF-8, even in a column that's ignored. Such columns may share a name, but
+  `date`, `product`, `quantity` and `user` can't be repeated.
+- A meter of distinct users needs a user even on a reading of 0. For other meters the user may be
+  empty, but can't be just spaces.
 - Dates have no time zone. Names and user ids are compared exactly, with their case, spaces and
   line endings.
 - An option that's given twice is refused, so all the credits have to be in one file.
 - An unknown field in the plan or the credits is refused.
 - Of credits that expire on the same day, the one that names fewer products is spent first, and then
   the one that's listed first. Credits that never expire go last, in the same order.
-- No credit pays for a shortfall, not even one that covers all products.
 - A credit may name a product that isn't in the plan.
 - An expired credit is still listed, with its whole balance remaining.
 - A count over 2^63 - 1, an amount over that many cents, or a price over 922,337,203.6854775807 is

@@ -111,13 +111,14 @@ test "150 messages, less a credit" {
 
 ## What's proved
 
-The library refuses nothing that it could bill:
+What the library accepts:
 
 - `Usage.record` accepts a reading exactly if it's from the month, is for a product in the plan, has
   a user where the meter counts users, and keeps a sum within 2^63 - 1. One that's refused changes
   nothing.
 - `invoices.rate` returns an invoice exactly if the month's charges come to at most 2^63 - 1 cents.
   No credit or commitment can make it fail.
+- Neither of them, nor making a `Usage`, can panic or run forever.
 
 For every invoice that it returns:
 
@@ -141,7 +142,7 @@ It's also proved that no sum or index in this project's code overflows or goes o
 
 The proofs start from a plan, readings and credits that are already values, and end at the invoice
 and its JSON. They show that the choices in NOTES.md are followed, and not that they're the right
-ones. They say nothing about time or memory.
+ones. They don't say how long a call takes, or how much memory it needs.
 
 ## What's only tested
 
@@ -151,10 +152,14 @@ ones. They say nothing about time or memory.
   that need escaping and several styles of CSV. One stray reading has to refuse the whole month.
 - **The printed text, and the JSON's field names.** For the same months, each line and each field is
   set beside the invoice. The spacing of the columns is only checked on two examples.
+- **Which headers are accepted,** on generated ones.
 - **Bad files, the error messages and the exit codes,** on examples and on damaged copies of them.
 - **Size.** A test rates three million readings, a million users, 1,000 products and 2,000 credits.
-  The readings are streamed, so memory grows with the distinct users and not with the file. No test
-  measures that.
+  Another rates 300,000 products, credits or tiers against a time limit. With many products and many
+  credits at once, the time grows with the one times the other. The readings are streamed, so memory
+  grows with the distinct users and the longest row. A quote that's never closed makes the rest of
+  the file one row. No test measures memory.
+- **That another project can add the library,** and run the example above.
 
 As a check on the claims themselves, small generated months are also compared with a model that
 prices one unit and pays one cent at a time.
